@@ -1,0 +1,67 @@
+// Places the pieces of one run between its two blocks. Every length and depth is in millimetres.
+
+// The rules library counts in C's long, which may have only 32 bits. That's over 2,000 km.
+pub type Millimetres = Int where 0 <= it <= 2_147_483_647, "must be from 0 to 2,147,483,647"
+pub type Length = Int where 1 <= it <= 2_147_483_647, "must be from 1 to 2,147,483,647"
+
+// The depths of a run's two blocks, once they're known to be in order.
+pub data Span { top: Millimetres, bottom: Millimetres } where top < bottom
+
+pub fn Span.length(self) -> Length { @bottom - @top }
+
+// A piece's corrected depths, and the lost core between it and the piece or block above it.
+pub data Placed { lost_above: Int, top: Int, bottom: Int }
+
+pub fn Placed.length(self) -> Int { @bottom - @top }
+
+// A corrected run. `lost_below` is the lost core just above the bottom block.
+pub type Placement {
+  pub readonly span: Span,
+  pub readonly pieces: List<Placed>,
+  pub readonly lost_below: Int,
+}
+  // Every piece lies between the run's blocks.
+  claim every piece in @pieces { @span.top <= piece.top <= piece.bottom <= @span.bottom }
+
+  // The pieces keep their order and never overlap.
+  claim every j in 0..@pieces.size {
+    every i in 0..j { @pieces[i].bottom <= @pieces[j].top }
+  }
+
+  // The pieces and the lost core add up to the distance between the blocks.
+  claim @pieces.sum(piece => piece.bottom - piece.top + piece.lost_above) + @lost_below
+    == @span.bottom - @span.top
+
+  // The lost core is exactly the space that the pieces leave.
+  claim every i, piece in @pieces { piece.lost_above == piece.top - reached(@span, @pieces[..i]) }
+  claim @lost_below == @span.bottom - reached(@span, @pieces)
+
+// The depth at which these pieces end.
+spec fn reached(span: Span, pieces: [Placed]) -> Int {
+  if pieces.size == 0 { span.top } else { pieces[pieces.size - 1].bottom }
+}
+
+// Lays pieces down from the top block, with `lost_above[i]` of lost core above piece i. Any length
+// that's left over is lost core at the bottom of the run.
+pub fn Placement.stack(span: Span, lengths: [Millimetres], lost_above: [Millimetres]) -> Placement {
+  proved require lost_above.size == lengths.size
+  proved require lengths.sum() + lost_above.sum() <= span.bottom - span.top
+  claim result.span == span and result.pieces.size == lengths.size
+  claim every i, piece in result.pieces {
+    piece.bottom - piece.top == lengths[i] and piece.lost_above == lost_above[i]
+  }
+
+  var pieces = List<Placed>(), depth: Int = span.top
+  for at, length in lengths {
+    invariant pieces.size == at and depth == reached(span, pieces)
+    invariant depth == span.top + lengths[..at].sum() + lost_above[..at].sum()
+    invariant depth == span.top + pieces.sum(piece => piece.bottom - piece.top + piece.lost_above)
+    invariant every piece in pieces { span.top <= piece.top <= piece.bottom <= depth }
+
+    top = depth + lost_above[at]
+    depth = top + length
+    pieces.push(Placed { lost_above: lost_above[at], top, bottom: depth })
+  }
+
+  Placement { span, pieces, lost_below: span.bottom - depth }
+}
