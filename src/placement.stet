@@ -65,3 +65,40 @@ pub fn Placement.stack(span: Span, lengths: [Millimetres], lost_above: [Millimet
 
   Placement { span, pieces, lost_below: span.bottom - depth }
 }
+
+// Fits pieces that are at least as long as their run, by shrinking them all in proportion.
+pub fn Placement.squeeze(span: Span, lengths: [Length]) -> Placement {
+  proved require lengths.sum() >= span.bottom - span.top
+  claim result.span == span and result.pieces.size == lengths.size
+  claim result.lost_below == 0 and every piece in result.pieces { piece.lost_above == 0 }
+  claim every i, piece in result.pieces {
+    is_fair_share(piece.bottom - piece.top, lengths[i], lengths.sum(), span.bottom - span.top)
+  }
+
+  Placement.stack(span, shrink(lengths, span.length()), List.filled(lengths.size, 0))
+}
+
+// A shrunken piece is no longer than it was, and less than a millimetre from its exact share.
+spec fn is_fair_share(share: Int, length: Int, measured: Int, target: Int) -> Bool {
+  share <= length and -measured < share * measured - length * target < measured
+}
+
+fn shrink(lengths: [Length], target: Length) -> List<Millimetres> {
+  proved require lengths.sum() >= target
+  claim result.size == lengths.size and result.sum() == target
+  claim every i, share in result { is_fair_share(share, lengths[i], lengths.sum(), target) }
+
+  // What rounding takes from one piece is carried to the next, so that no millimetre goes missing.
+  measured: Int = lengths.sum()
+  var shares = List<Millimetres>(), carry = 0
+  for at, length in lengths {
+    invariant shares.size == at and 0 <= carry < measured
+    invariant shares.sum() * measured + carry == target * lengths[..at].sum()
+
+    due = length * target + carry
+    shares.push(due / measured)
+    carry = due % measured
+  }
+
+  shares
+}

@@ -13,3 +13,19 @@ test "a run with no pieces is all lost core" {
   placement = Placement.stack(metre, [], [])
   expect placement.pieces.is_empty() and placement.lost_below == 1000
 }
+
+fn lengths_of(placement: Placement) -> List<Int> { placement.pieces.map(piece => piece.length()) }
+
+expect lengths_of(Placement.squeeze(metre, [250, 750])) == [250, 750]
+expect lengths_of(Placement.squeeze(metre, [275, 825])) == [250, 750]
+expect lengths_of(Placement.squeeze(metre, [400, 400, 400])) == [333, 333, 334]
+
+test "a chip can shrink to nothing, and keeps its place" {
+  expect lengths_of(Placement.squeeze(metre, [1, 1100])) == [0, 1000]
+}
+
+test "the longest pieces fit the longest run" {
+  longest = 2_147_483_647
+  placement = Placement.squeeze(Span { top: 0, bottom: longest }, [longest, longest, longest])
+  expect lengths_of(placement) == [715_827_882, 715_827_882, 715_827_883]
+}
