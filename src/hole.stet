@@ -1,0 +1,90 @@
+// Sorts a hole's blocks and pieces by where they lie in the boxes, and divides them into runs.
+import ./block_order { Order }
+import ./placement { Length, Millimetres }
+
+pub type BoxNumber = Int where it >= 0, "can't be negative"
+
+// `position_mm` is the distance from the start of the box, along its rows. A piece's is that of its
+// upper end.
+pub data Block { box: BoxNumber, position_mm: Millimetres, depth_mm: Millimetres }
+pub data Piece { box: BoxNumber, position_mm: Millimetres, length_mm: Length, rock: Text }
+
+pub fn Block.spot(self) -> (Int, Int) { (@box, @position_mm) }
+pub fn Piece.spot(self) -> (Int, Int) { (@box, @position_mm) }
+
+// Runs are numbered from 1.
+pub data Run { number: Int, top: Block, bottom: Block, order: Order, pieces: List<Piece> }
+
+// Pieces before the first block or after the last belong to no run.
+pub data Hole { before_blocks: List<Piece>, runs: List<Run>, after_blocks: List<Piece> }
+
+pub fn Hole.new(take blocks: List<Block>, take pieces: List<Piece>) -> Hole {
+  // Every piece is kept once, in the order of the boxes.
+  claim is_permutation(result.all_pieces(), old pieces)
+  claim in_box_order(result.all_pieces())
+
+  // Each piece of a run lies between that run's blocks in the boxes.
+  claim every run in result.runs { run.holds_its_pieces() }
+
+  // A run that will be corrected has its own blocks' depths, and no other block between them.
+  claim every run in result.runs {
+    if run.order is :in_order(span) {
+      span.top == run.top.depth_mm
+        and span.bottom == run.bottom.depth_mm
+        and every block in old blocks { not span.top < block.depth_mm < span.bottom }
+    }
+  }
+
+  blocks.sort_by(block => block.spot())
+  pieces.sort_by(piece => piece.spot())
+  divide(blocks, pieces)
+}
+
+spec fn Hole.all_pieces(self) -> [Piece] {
+  @before_blocks + @runs.flat_map(run => run.pieces) + @after_blocks
+}
+
+spec fn Run.holds_its_pieces(self) -> Bool {
+  every piece in @pieces { @top.spot() <= piece.spot() < @bottom.spot() }
+}
+
+spec fn in_box_order(pieces: [Piece]) -> Bool {
+  every j in 0..pieces.size {
+    every i in 0..j { pieces[i].spot() <= pieces[j].spot() }
+  }
+}
+
+// Both lists are in the order of the boxes.
+fn divide(blocks: [Block], pieces: [Piece]) -> Hole {
+  proved require in_box_order(pieces)
+  claim identical(result.all_pieces(), pieces)
+  claim every run in result.runs { run.holds_its_pieces() }
+
+  first_block = blocks.first()
+    else return Hole { before_blocks: pieces, runs: [], after_blocks: [] }
+  var start = count_before(pieces, first_block), runs = List<Run>()
+  before_blocks = copy pieces[..start]
+  for at, order in block_order.judge_runs(blocks.map(block => block.depth_mm)) {
+    invariant start <= pieces.size
+    invariant identical(before_blocks + runs.flat_map(run => run.pieces), pieces[..start])
+
+    invariant every i in start..pieces.size { blocks[at].spot() <= pieces[i].spot() }
+    invariant every run in runs { run.holds_its_pieces() }
+
+    (top, bottom) = (blocks[at], blocks[at + 1])
+    end = start + count_before(pieces[start..], bottom)
+    runs.push(Run { number: at + 1, top, bottom, order, pieces: copy pieces[start..end] })
+    start = end
+  }
+
+  Hole { before_blocks, runs, after_blocks: copy pieces[start..] }
+}
+
+// A piece that starts exactly at a block's position comes after it.
+fn count_before(sorted: [Piece], block: Block) -> Size {
+  proved require in_box_order(sorted)
+  claim result <= sorted.size
+  claim every i, piece in sorted { (i < result) == (piece.spot() < block.spot()) }
+
+  sorted.partition_point(piece => piece.spot() < block.spot())
+}
