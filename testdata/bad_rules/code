@@ -1,0 +1,2 @@
+# A query.
+SST? below 1

@@ -1,0 +1,1 @@
+SST below 1 2 3

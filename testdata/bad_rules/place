@@ -1,0 +1,1 @@
+SST beside 1

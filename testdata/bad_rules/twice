@@ -1,0 +1,3 @@
+SST below 1
+GR below 0
+sst above 2

@@ -1,0 +1,2 @@
+coal around 6
+SST below 1
