@@ -191,3 +191,46 @@ void lc_free(lc_table *table) {
 }
 
 unsigned long lc_checksum(const lc_table *table) { return table->checksum; }
+
+static const struct rule *find_rule(const lc_table *table, const char *code) {
+  struct rule key;
+  const struct rule *rule;
+  if (!copy_code(key.code, code)) abort();
+  rule = bsearch(&key, table->rules, table->count, sizeof key, compare_rules);
+  if (rule) return rule;
+
+  strcpy(key.code, "*");
+  return bsearch(&key, table->rules, table->count, sizeof key, compare_rules);
+}
+
+int lc_place(const lc_table *table, const char *const *codes, size_t count, long shortfall_mm,
+             long *gaps_mm, size_t *unknown) {
+  long long total_weight = 0, carry = 0;
+  size_t i;
+
+  for (i = 0; i < count; i++) {
+    const struct rule *rule = find_rule(table, codes[i]);
+    if (!rule) {
+      *unknown = i;
+      return 0;
+    }
+    total_weight += rule->weight;
+  }
+
+  for (i = 0; i <= count; i++) gaps_mm[i] = 0;
+  if (total_weight == 0) return 1;
+
+  for (i = 0; i < count; i++) {
+    const struct rule *rule = find_rule(table, codes[i]);
+    /* What rounding takes from one share is carried to the next. */
+    long long due = (long long)shortfall_mm * rule->weight + carry;
+    long share = (long)(due / total_weight), above;
+    carry = due % total_weight;
+    if (share > rule->max_mm) share = rule->max_mm;
+
+    above = rule->place == ABOVE ? share : rule->place == AROUND ? share / 2 : 0;
+    gaps_mm[i] += above;
+    gaps_mm[i + 1] += share - above;
+  }
+  return 1;
+}

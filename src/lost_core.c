@@ -1,6 +1,7 @@
 // The glue between lost_core.stet and the library in lostcore/. A Rules is an lc_table.
 // files: lostcore
 // cc: -Ilostcore lostcore/lostcore.c
+#include <string.h>
 #include "lostcore.h"
 #include "stet.h"
 
@@ -16,4 +17,25 @@ static StetOutcome lost_core_Rules_load(Text file, StetOutcome ok(Rules *result)
 
 static uint32_t lost_core_Rules_checksum(Rules *self) {
   return (uint32_t)lc_checksum((lc_table *)self);
+}
+
+static StetOutcome lost_core_Rules_place(Rules *self, TextList rocks, int64_t shortfall,
+                                         StetOutcome ok(IntList result)) {
+  const char **codes = stet_allocate((rocks.size + 1) * sizeof *codes);
+  for (size_t i = 0; i < rocks.size; i++) {
+    // The library would stop at a zero byte, and take the code for another.
+    Text rock = rocks.data[i];
+    if (strlen(rock.data) != rock.size) return fail_with_NoRule((NoRule){.piece = (int64_t)i});
+    codes[i] = rock.data;
+  }
+
+  long *gaps = stet_allocate((rocks.size + 1) * sizeof *gaps);
+  size_t unknown;
+  if (!lc_place((lc_table *)self, codes, rocks.size, (long)shortfall, gaps, &unknown)) {
+    return fail_with_NoRule((NoRule){.piece = (int64_t)unknown});
+  }
+
+  IntList result = {0};
+  for (size_t i = 0; i <= rocks.size; i++) stet_push(&result, gaps[i]);
+  return ok(result);
 }
