@@ -67,7 +67,7 @@ pub fn Placement.stack(span: Span, lengths: [Millimetres], lost_above: [Millimet
 }
 
 // Fits pieces that are at least as long as their run, by shrinking them all in proportion.
-pub fn Placement.squeeze(span: Span, lengths: [Length]) -> Placement {
+pub fn Placement.squeeze(span: Span, lengths: [Millimetres]) -> Placement {
   proved require lengths.sum() >= span.bottom - span.top
   claim result.span == span and result.pieces.size == lengths.size
   claim result.lost_below == 0 and every piece in result.pieces { piece.lost_above == 0 }
@@ -83,7 +83,7 @@ spec fn is_fair_share(share: Int, length: Int, measured: Int, target: Int) -> Bo
   share <= length and -measured < share * measured - length * target < measured
 }
 
-fn shrink(lengths: [Length], target: Length) -> List<Millimetres> {
+fn shrink(lengths: [Millimetres], target: Length) -> List<Millimetres> {
   proved require lengths.sum() >= target
   claim result.size == lengths.size and result.sum() == target
   claim every i, share in result { is_fair_share(share, lengths[i], lengths.sum(), target) }

@@ -1,0 +1,55 @@
+// Corrects one run, or says why it can't be corrected.
+import ./block_order { Disorder }
+import ./hole { Run }
+import ./placement { Millimetres, Placement }
+import ./rulebook { Rulebook }
+
+pub type Problem = out_of_order(Disorder) | no_rule(Text) | library_failed
+pub type Outcome = corrected(Placement) | uncorrected(Problem)
+
+pub fn correct(run: Run, rulebook: Rulebook) -> Outcome {
+  // A run whose blocks are out of order is left uncorrected.
+  claim if run.order is :out_of_order(why) {
+    succeeds and result == :uncorrected(:out_of_order(why))
+  }
+
+  // A corrected run lies between its own blocks, and has a place for each of its pieces.
+  claim if succeeds and result is :corrected(placement) {
+    run.order == :in_order(placement.span) and placement.pieces.size == run.pieces.size
+  }
+
+  // If the run isn't overfull, every piece keeps its measured length.
+  claim if succeeds
+      and result is :corrected(placement)
+      and measured(run) <= placement.span.length() {
+    every i, placed in placement.pieces { placed.length() == run.pieces[i].length_mm }
+  }
+
+  // If it isn't short, it's always corrected, with no lost core and no piece made longer.
+  claim if run.order is :in_order(span) and measured(run) >= span.length() {
+    succeeds
+      and result is :corrected(placement)
+      and placement.lost_below == 0
+      and every i, placed in placement.pieces {
+        placed.lost_above == 0 and placed.length() <= run.pieces[i].length_mm
+      }
+  }
+
+  span = match run.order {
+    :in_order(span) => span
+    :out_of_order(why) => return :uncorrected(:out_of_order(why))
+  }
+
+  lengths: List<Millimetres> = run.pieces.map(piece => piece.length_mm)
+  shortfall = span.length() - lengths.sum()
+  if shortfall <= 0 { return :corrected(Placement.squeeze(span, lengths)) }
+
+  match rulebook.advise(run.pieces.map(piece => piece.rock), shortfall) {
+    // The last gap needn't be passed, since all that's left over goes to the bottom.
+    :gaps(gaps) => :corrected(Placement.stack(span, lengths, gaps[..lengths.size]))
+    :no_rule(rock) => :uncorrected(:no_rule(rock))
+    :library_failed => :uncorrected(:library_failed)
+  }
+}
+
+spec fn measured(run: Run) -> Int { run.pieces.sum(piece => piece.length_mm) }

@@ -1,0 +1,52 @@
+import grants
+import sim
+import ./hole { Block, Hole, Piece }
+import ./lost_core { LostCore }
+import ./placement { Length }
+
+fn site_rulebook() -> Rulebook { Rulebook.open(grants.readable("testdata/site.rules")) }
+
+// A run from 10,000 mm down to `bottom`, with pieces of these rocks and lengths.
+fn run_to(bottom: Millimetres, pieces: [(Str, Length)]) -> Run {
+  blocks: List<Block> = [
+    Block { box: 1, position_mm: 0, depth_mm: 10_000 },
+    Block { box: 2, position_mm: 0, depth_mm: bottom },
+  ]
+  boxed = pieces.map(((rock, length_mm)) => Piece { box: 1, position_mm: 0, length_mm, rock })
+  Hole.new(blocks, boxed).runs[0]
+}
+
+fn depths(outcome: Outcome) -> List<(Int, Int)> {
+  :corrected(placement) = outcome else panic("the run wasn't corrected")
+  placement.pieces.map(piece => (piece.top, piece.bottom))
+}
+
+test "lost core goes where the library says" {
+  run = run_to(11_000, [("GR", 300), ("COAL", 200), ("GR", 400)])
+  expect depths(correct(run, site_rulebook()))
+    == [(10_000, 10_300), (10_350, 10_550), (10_600, 11_000)]
+}
+
+test "lost core that the library doesn't assign goes to the bottom" {
+  run = run_to(11_000, [("SH", 300), ("GR", 200)])
+  expect depths(correct(run, site_rulebook())) == [(10_000, 10_300), (10_450, 10_650)]
+}
+
+test "a run that's full or overfull doesn't need the library" {
+  run = run_to(11_000, [("??", each(500, 550)), ("??", 500)])
+  expect correct(run, site_rulebook()) is :corrected(_)
+  expect LostCore.place never called
+}
+
+test "a run whose blocks are out of order is left uncorrected" {
+  expect correct(run_to(each(9000, 10_000), [("GR", 300)]), site_rulebook())
+    == :uncorrected(:out_of_order(:not_deeper))
+}
+
+test "a run is left uncorrected if the library has no good answer" {
+  sim.allow_panics(1)
+  rulebook = Rulebook.open(grants.readable("testdata/no_default.rules"))
+  expect correct(run_to(11_000, [("LST", 300)]), rulebook) == :uncorrected(:no_rule("LST"))
+  LostCore.place.answer_next([701, 0])
+  expect correct(run_to(11_000, [("SST", 300)]), rulebook) == :uncorrected(:library_failed)
+}
