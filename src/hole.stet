@@ -1,4 +1,5 @@
 // Sorts a hole's blocks and pieces by where they lie in the boxes, and divides them into runs.
+import csv
 import ./block_order { Order }
 import ./placement { Length, Millimetres }
 
@@ -8,6 +9,9 @@ pub type BoxNumber = Int where it >= 0, "can't be negative"
 // upper end.
 pub data Block { box: BoxNumber, position_mm: Millimetres, depth_mm: Millimetres }
 pub data Piece { box: BoxNumber, position_mm: Millimetres, length_mm: Length, rock: Text }
+
+pub Block is csv.Csv
+pub Piece is csv.Csv
 
 pub fn Block.spot(self) -> (Int, Int) { (@box, @position_mm) }
 pub fn Piece.spot(self) -> (Int, Int) { (@box, @position_mm) }
