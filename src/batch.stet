@@ -1,0 +1,86 @@
+// Works through a whole hole, a run at a time, and reports whatever it leaves uncorrected.
+import io
+import system
+import ./correction { Problem }
+import ./depth_table { Encoder, Row }
+import ./hole { Hole, Piece, Run }
+import ./rulebook { Rulebook }
+
+// Lost core and expansion are counted only in the runs that were corrected.
+pub data Totals {
+  corrected_runs: Int = 0,
+  uncorrected_runs: Int = 0,
+  stray_pieces: Int = 0,
+  lost_mm: Int = 0,
+  expansion_mm: Int = 0,
+}
+
+pub fn Totals.is_all_corrected(self) -> Bool { @uncorrected_runs == 0 and @stray_pieces == 0 }
+
+pub fn Totals.summary(self) -> LogLine {
+  runs = @corrected_runs + @uncorrected_runs
+  "corrected {@corrected_runs} of {runs} runs, with {@lost_mm} mm of lost core and {@expansion_mm} mm of expansion"
+}
+
+// Passes the depth table to `add`, a run at a time.
+pub fn reconcile(hole: Hole, rulebook: Rulebook, add: fn([u8]) fails io.Error) -> Totals {
+  var totals = Totals { stray_pieces: hole.before_blocks.size + hole.after_blocks.size }
+  var encoder = Encoder.new()
+
+  report_strays(hole.before_blocks, "before the first block")
+  add(encoder.encode(depth_table.stray_rows(hole.before_blocks)))
+
+  for run in hole.runs {
+    outcome = correction.correct(run, rulebook)
+    rows = depth_table.run_rows(run, outcome)
+    match outcome {
+      :corrected(_) => totals.count_corrected(rows)
+      :uncorrected(problem) => {
+        totals.uncorrected_runs += 1
+        report_run(run, problem)
+      }
+    }
+
+    add(encoder.encode(rows))
+  }
+
+  report_strays(hole.after_blocks, "after the last block")
+  add(encoder.encode(depth_table.stray_rows(hole.after_blocks)))
+  totals
+}
+
+fn Totals.count_corrected(edit self, rows: [Row]) {
+  @corrected_runs += 1
+  for row in rows {
+    if row.kind == :lost and row.length_mm is some(lost) { @lost_mm += lost }
+    if row.expansion_mm is some(expansion) { @expansion_mm += expansion }
+  }
+}
+
+fn report_strays(pieces: [Piece], place: LogLine) {
+  first = pieces.first() else return
+  count = system.unquoted_line(pieces.size.with_noun("piece", "pieces"))
+  Log.line(
+    "reconcile: not corrected: {count} {place}, from box {first.box} at {first.position_mm} mm"
+  )
+}
+
+fn report_run(run: Run, problem: Problem) {
+  place: LogLine = "box {run.top.box}, {run.top.depth_mm} to {run.bottom.depth_mm} mm"
+  Log.line("reconcile: not corrected: run {run.number} ({place}): {explain(run, problem)}")
+}
+
+fn explain(run: Run, problem: Problem) -> LogLine {
+  match problem {
+    :out_of_order(:not_deeper) => "blocks out of order: the bottom one is no deeper than the top"
+    :out_of_order(:crosses(depth)) => "blocks out of order: it would cross the one at {depth} mm"
+    :out_of_order(:repeated) => "blocks out of order: another run has the same depths"
+    :no_rule(rock) => "there's no rule for the rock code {quoted_line(rock)}"
+    :library_failed => "the rules library failed on the rock codes {rock_codes(run)}"
+  }
+}
+
+fn rock_codes(run: Run) -> LogLine {
+  codes = Set.of(run.pieces.map(piece => piece.rock)).keys()
+  system.unquoted_line(codes.map(code => "\"{code}\"").join(", "))
+}
