@@ -1,4 +1,4 @@
-// A real crash of the library ends a test here, so those are left to a script in test/.
+// A real crash of the library ends a test here, so those are left to test/crash.sh.
 import sim
 import ./lost_core { LostCore }
 
