@@ -1,0 +1,39 @@
+#!/bin/sh
+# Reconciles a hole far larger than any that has been drilled: 60 km, in 20,000 runs of 25 pieces.
+# The library crashes on every hundredth run.
+set -eu
+
+printf 'COAL around 6\nCLAY above 3\nSH below 2 15\nGR below 0\n* below 1\n' > rules
+awk 'BEGIN {
+  split("COAL CLAY SH GR SST", rocks)
+  print "box,position_mm,depth_mm" > "blocks"
+  print "box,position_mm,length_mm,rock" > "pieces"
+  for (run = 1; run <= 20001; run++) print run ",0," (run - 1) * 3000 > "blocks"
+  for (run = 1; run <= 20000; run++) for (i = 0; i < 25; i++) {
+    if (run % 100 == 0) print run "," i * 250 ",100,SST?" > "pieces"
+    else print run "," i * 250 "," 1 + int(rand() * 230) "," rocks[1 + int(rand() * 5)] > "pieces"
+  }
+}'
+
+code=0
+"$PROGRAM" --rules rules --blocks blocks --pieces pieces --out table 2> err || code=$?
+[ "$code" = 1 ] || { echo "expected exit code 1, but got $code"; tail err; exit 1; }
+grep -q 'corrected 19800 of 20000 runs' err
+
+# Every piece is there, in order.
+awk -F, 'NR > 1 && $2 != "lost" { print $3 "," $4 "," $6 "," $5 }' table > printed
+tail -n +2 pieces | cmp - printed
+
+# The rows of each corrected run fill it exactly.
+awk -F, '
+  function fail(why) { print why; exit 1 }
+  NR == 1 || $2 == "uncorrected" { next }
+  !($1 in reached) { reached[$1] = ($1 - 1) * 3000 }
+  $7 != reached[$1] || $8 < $7 || $9 != $8 - $7 { fail("misplaced: " $0) }
+  { reached[$1] = $8 }
+  END {
+    for (run = 1; run <= 20000; run++) {
+      if (run % 100 != 0 && reached[run] != run * 3000) fail("run " run " is not full")
+    }
+  }
+' table
