@@ -21,3 +21,20 @@
 6. A crash of the rules library costs only the run that it crashed on. The batch goes on, with the
    same rules.
 7. Every measured piece is in the output exactly once, corrected or not.
+
+## Other rules
+- A piece belongs to the run in which its upper end lies. One that starts exactly at a block's
+  position comes after that block.
+- Blocks at one position keep the order of their log, which is how to log a run with no core. Such a
+  run is all lost core.
+- Pieces before the first block or after the last are reported and left uncorrected.
+- Two pieces at one position, or any faulty row or rule, stop the command before it writes anything.
+- The library is asked only about runs that are short, so an odd rock code in any other does no harm.
+- There's no limit on how much of a run may be lost or expanded. A tiny piece can shrink to 0 mm.
+- If the rules file is changed, replaced or removed during the batch and the library then crashes,
+  the command stops with 2, so that a hole never mixes two sets of rules.
+- Depths, positions and lengths go up to 2,147,483,647 mm, the most that the library is sure to hold.
+  A piece is at least 1 mm long.
+- Columns are found by name, others are ignored, and spaces around a cell are dropped.
+- `--out` may not name an input. A rock code that a spreadsheet would run as a formula is written
+  with a ' before it.
