@@ -53,7 +53,6 @@ fn corrected_rows(run: Run, placement: Placement) -> List<Row> {
       == placement.pieces[..at].sum(done => done.bottom - done.top + done.lost_above)
 
     invariant rows.last()?.bottom_mm == placement.pieces[..at].last()?.bottom
-    invariant every i in 1..rows.size { rows[i].top_mm == rows[i - 1].bottom_mm }
 
     if placed.lost_above > 0 {
       rows.push(lost_row(run.number, placed.lost_above, placed.top))

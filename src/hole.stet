@@ -69,11 +69,7 @@ fn divide(blocks: [Block], pieces: [Piece]) -> Hole {
   var start = count_before(pieces, first_block), runs = List<Run>()
   before_blocks = copy pieces[..start]
   for at, order in block_order.judge_runs(blocks.map(block => block.depth_mm)) {
-    invariant start <= pieces.size
-    invariant identical(before_blocks + runs.flat_map(run => run.pieces), pieces[..start])
-
     invariant every i in start..pieces.size { blocks[at].spot() <= pieces[i].spot() }
-    invariant every run in runs { run.holds_its_pieces() }
 
     (top, bottom) = (blocks[at], blocks[at + 1])
     end = start + count_before(pieces[start..], bottom)

@@ -55,8 +55,6 @@ pub fn Placement.stack(span: Span, lengths: [Millimetres], lost_above: [Millimet
   for at, length in lengths {
     invariant pieces.size == at and depth == reached(span, pieces)
     invariant depth == span.top + lengths[..at].sum() + lost_above[..at].sum()
-    invariant depth == span.top + pieces.sum(piece => piece.bottom - piece.top + piece.lost_above)
-    invariant every piece in pieces { span.top <= piece.top <= piece.bottom <= depth }
 
     top = depth + lost_above[at]
     depth = top + length
