@@ -90,6 +90,7 @@ static void parse_rules(char *text, lc_table *table, lc_error *error) {
   long number = 0;
   char *line, *next;
 
+  if (strncmp(text, "\xef\xbb\xbf", 3) == 0) text += 3; /* a byte-order mark */
   for (line = text; *line; line++) lines += *line == '\n';
   table->rules = calloc(lines, sizeof *table->rules);
   if (!table->rules) {

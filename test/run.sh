@@ -40,6 +40,11 @@ expect_exit 1 other
 expect_text out '1,uncorrected,1,0,COAL,800,,,,,no_rule'
 expect_text err 'run 1 (box 1, 5000 to 6000 mm): there'\''s no rule for the rock code "COAL"'
 
+# A rules file from an editor on Windows.
+printf '\357\273\277# The site.\r\nCOAL around 6\r\n' > windows
+expect_exit 0 windows
+diff expected out
+
 # A rules file that takes the library more than one read.
 awk 'BEGIN { for (i = 0; i < 5000; i++) print "R" i, "above 1"; print "COAL around 6" }' > many
 expect_exit 0 many
