@@ -22,39 +22,77 @@ pub data Run { number: Int, top: Block, bottom: Block, order: Order, pieces: Lis
 // Pieces before the first block or after the last belong to no run.
 pub data Hole { before_blocks: List<Piece>, runs: List<Run>, after_blocks: List<Piece> }
 
-pub fn Hole.new(take blocks: List<Block>, take pieces: List<Piece>) -> Hole {
+pub fn Hole.new(blocks: [Block], take pieces: List<Piece>) -> Hole {
   // Every piece is kept once, in the order of the boxes.
   claim is_permutation(result.all_pieces(), old pieces)
   claim in_box_order(result.all_pieces())
 
-  // Each piece of a run lies between that run's blocks in the boxes.
+  // Each pair of blocks that are neighbours in the boxes makes a run.
+  claim result.has_runs_between(as_boxed(blocks))
+
+  // Each piece of a run lies between that run's blocks, and any other is outside all the blocks.
   claim every run in result.runs { run.holds_its_pieces() }
+  claim result.has_strays_outside(blocks)
 
   // A run that will be corrected has its own blocks' depths, and no other block between them.
   claim every run in result.runs {
     if run.order is :in_order(span) {
       span.top == run.top.depth_mm
         and span.bottom == run.bottom.depth_mm
-        and every block in old blocks { not span.top < block.depth_mm < span.bottom }
+        and every block in blocks { not span.top < block.depth_mm < span.bottom }
     }
   }
 
-  blocks.sort_by(block => block.spot())
   pieces.sort_by(piece => piece.spot())
-  divide(blocks, pieces)
+  divide(as_boxed(blocks), pieces)
+}
+
+// Returns the blocks as they lie in the boxes.
+fn as_boxed(blocks: [Block]) -> List<Block> {
+  claim is_permutation(result, blocks)
+  claim every j in 0..result.size {
+    every i in 0..j { not comes_first(result[j], result[i]) }
+  }
+
+  // Blocks at one position keep the order of their log.
+  claim keeps_ties(result, blocks, (a, b) => comes_first(a, b))
+
+  blocks.sorted_by(block => block.spot())
 }
 
 spec fn Hole.all_pieces(self) -> [Piece] {
   @before_blocks + @runs.flat_map(run => run.pieces) + @after_blocks
 }
 
-spec fn Run.holds_its_pieces(self) -> Bool {
-  every piece in @pieces { @top.spot() <= piece.spot() < @bottom.spot() }
+spec fn Hole.has_runs_between(self, blocks: [Block]) -> Bool {
+  @runs.size == max(blocks.size - 1, 0) and every i, run in @runs {
+    run.number == i + 1 and run.top == blocks[i] and run.bottom == blocks[i + 1]
+  }
 }
+
+spec fn Hole.has_strays_outside(self, blocks: [Block]) -> Bool {
+  every block in blocks {
+    (every piece in @before_blocks { lies_before(piece, block) })
+      and every piece in @after_blocks { not lies_before(piece, block) }
+  }
+}
+
+spec fn Run.holds_its_pieces(self) -> Bool {
+  every piece in @pieces { not lies_before(piece, @top) and lies_before(piece, @bottom) }
+}
+
+// The claims spell out the order of the boxes, so that a slip in `spot` can't change them too.
+spec fn lies_before(piece: Piece, block: Block) -> Bool {
+  (piece.box, piece.position_mm) < (block.box, block.position_mm)
+}
+
+spec fn comes_first(a: Block, b: Block) -> Bool { (a.box, a.position_mm) < (b.box, b.position_mm) }
 
 spec fn in_box_order(pieces: [Piece]) -> Bool {
   every j in 0..pieces.size {
-    every i in 0..j { pieces[i].spot() <= pieces[j].spot() }
+    every i in 0..j {
+      (pieces[i].box, pieces[i].position_mm) <= (pieces[j].box, pieces[j].position_mm)
+    }
   }
 }
 
@@ -62,14 +100,19 @@ spec fn in_box_order(pieces: [Piece]) -> Bool {
 fn divide(blocks: [Block], pieces: [Piece]) -> Hole {
   proved require in_box_order(pieces)
   claim identical(result.all_pieces(), pieces)
+  claim result.has_runs_between(blocks)
   claim every run in result.runs { run.holds_its_pieces() }
+  claim if blocks.size > 0 {
+    (every piece in result.before_blocks { lies_before(piece, blocks[0]) })
+      and every piece in result.after_blocks { not lies_before(piece, blocks[blocks.size - 1]) }
+  }
 
   first_block = blocks.first()
     else return Hole { before_blocks: pieces, runs: [], after_blocks: [] }
   var start = count_before(pieces, first_block), runs = List<Run>()
   before_blocks = copy pieces[..start]
   for at, order in block_order.judge_runs(blocks.map(block => block.depth_mm)) {
-    invariant every i in start..pieces.size { blocks[at].spot() <= pieces[i].spot() }
+    invariant every i in start..pieces.size { not lies_before(pieces[i], blocks[at]) }
 
     (top, bottom) = (blocks[at], blocks[at + 1])
     end = start + count_before(pieces[start..], bottom)
@@ -84,7 +127,7 @@ fn divide(blocks: [Block], pieces: [Piece]) -> Hole {
 fn count_before(sorted: [Piece], block: Block) -> Size {
   proved require in_box_order(sorted)
   claim result <= sorted.size
-  claim every i, piece in sorted { (i < result) == (piece.spot() < block.spot()) }
+  claim every i, piece in sorted { (i < result) == lies_before(piece, block) }
 
   sorted.partition_point(piece => piece.spot() < block.spot())
 }
