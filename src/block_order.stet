@@ -36,6 +36,11 @@ pub fn judge_runs(depths: [Millimetres]) -> List<Order> {
     every order in result { order is :in_order(_) }
   }
 
+  // A run is refused only for a fault that it really has.
+  claim every run, order in result {
+    if order is :out_of_order(why) { has_disorder(depths, run, why) }
+  }
+
   sorted = depths.sorted()
   repeated = repeated_runs(depths)
   List.filled_by(max(depths.size - 1, 0), run => {
@@ -43,7 +48,20 @@ pub fn judge_runs(depths: [Millimetres]) -> List<Order> {
   })
 }
 
-spec fn is_rising(depths: [Millimetres]) -> Bool {
+pub spec fn has_disorder(depths: [Millimetres], run: Int, why: Disorder) -> Bool {
+  require 0 <= run < depths.size - 1
+
+  (top, bottom) = (depths[run], depths[run + 1])
+  match why {
+    :not_deeper => bottom <= top
+    :crosses(depth) => depths.has(depth) and top < depth < bottom
+    :repeated => any other in 0..depths.size - 1 {
+      other != run and depths[other] == top and depths[other + 1] == bottom
+    }
+  }
+}
+
+pub spec fn is_rising(depths: [Millimetres]) -> Bool {
   every j in 0..depths.size {
     every i in 0..j { depths[i] < depths[j] }
   }
@@ -68,12 +86,24 @@ fn repeated_runs(depths: [Millimetres]) -> Set<(Millimetres, Millimetres)> {
     }
   }
 
+  claim every at in 1..depths.size {
+    if result.has((depths[at - 1], depths[at])) { has_disorder(depths, at - 1, :repeated) }
+  }
+
   claim if is_rising(depths) { result.is_empty() }
 
   var seen = Set<(Millimetres, Millimetres)>(), repeated = Set<(Millimetres, Millimetres)>()
   for at in 1..depths.size {
     invariant if is_rising(depths) {
       repeated.is_empty() and every ends in seen { ends.1 <= depths[at - 1] }
+    }
+
+    invariant every ends in seen {
+      any i in 1..at { ends == (depths[i - 1], depths[i]) }
+    }
+
+    invariant every i in 1..depths.size {
+      if repeated.has((depths[i - 1], depths[i])) { has_disorder(depths, i - 1, :repeated) }
     }
 
     ends = (depths[at - 1], depths[at])
