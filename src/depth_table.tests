@@ -1,4 +1,4 @@
-import ./hole { Block }
+import ./hole { Block, Hole }
 import ./placement { Span }
 
 const span = Span { top: 10_000, bottom: 11_000 }
@@ -17,7 +17,10 @@ fn lines(rows: [Row]) -> List<Text> {
 fn run_lines(outcome: Outcome) -> List<Text> {
   top = Block { box: 4, position_mm: 0, depth_mm: span.top }
   bottom = Block { box: 4, position_mm: 800, depth_mm: span.bottom }
-  lines(run_rows(Run { number: 7, top, bottom, order: :in_order(span), pieces }, outcome))
+
+  // Six empty runs come first.
+  hole = Hole.new(List.filled(7, top) + [bottom], pieces)
+  lines(run_rows(hole.runs[6], outcome))
 }
 
 test "the header comes once" {

@@ -1,6 +1,6 @@
 // Sorts a hole's blocks and pieces by where they lie in the boxes, and divides them into runs.
 import csv
-import ./block_order { Order }
+import ./block_order { Order, has_disorder, is_rising }
 import ./placement { Length, Millimetres }
 
 pub type BoxNumber = Int where it >= 0, "can't be negative"
@@ -17,10 +17,32 @@ pub fn Block.spot(self) -> (Int, Int) { (@box, @position_mm) }
 pub fn Piece.spot(self) -> (Int, Int) { (@box, @position_mm) }
 
 // Runs are numbered from 1.
-pub data Run { number: Int, top: Block, bottom: Block, order: Order, pieces: List<Piece> }
+pub type Run {
+  pub readonly number: Int,
+  pub readonly top: Block,
+  pub readonly bottom: Block,
+  pub readonly order: Order,
+  pub readonly pieces: List<Piece>,
+}
+  // A run that will be corrected has its own blocks' depths.
+  claim if @order is :in_order(span) {
+    span.top == @top.depth_mm and span.bottom == @bottom.depth_mm
+  }
 
 // Pieces before the first block or after the last belong to no run.
-pub data Hole { before_blocks: List<Piece>, runs: List<Run>, after_blocks: List<Piece> }
+pub type Hole {
+  pub readonly before_blocks: List<Piece>,
+  pub readonly runs: List<Run>,
+  pub readonly after_blocks: List<Piece>,
+}
+  // No depth belongs to two runs that will be corrected.
+  claim every j in 0..@runs.size {
+    every i in 0..j {
+      if @runs[i].order is :in_order(a) and @runs[j].order is :in_order(b) {
+        a.bottom <= b.top or b.bottom <= a.top
+      }
+    }
+  }
 
 pub fn Hole.new(blocks: [Block], take pieces: List<Piece>) -> Hole {
   // Every piece is kept once, in the order of the boxes.
@@ -34,13 +56,21 @@ pub fn Hole.new(blocks: [Block], take pieces: List<Piece>) -> Hole {
   claim every run in result.runs { run.holds_its_pieces() }
   claim result.has_strays_outside(blocks)
 
-  // A run that will be corrected has its own blocks' depths, and no other block between them.
+  // No block's depth is inside a run that will be corrected.
   claim every run in result.runs {
     if run.order is :in_order(span) {
-      span.top == run.top.depth_mm
-        and span.bottom == run.bottom.depth_mm
-        and every block in blocks { not span.top < block.depth_mm < span.bottom }
+      every block in blocks { not span.top < block.depth_mm < span.bottom }
     }
+  }
+
+  // Any other run really has the fault that it's refused for, so rising blocks spoil none.
+  spec depths = as_boxed(blocks).map(block => block.depth_mm)
+  claim every i, run in result.runs {
+    if run.order is :out_of_order(why) { has_disorder(depths, i, why) }
+  }
+
+  claim if is_rising(depths) {
+    every run in result.runs { run.order is :in_order(_) }
   }
 
   pieces.sort_by(piece => piece.spot())
@@ -101,6 +131,8 @@ fn divide(blocks: [Block], pieces: [Piece]) -> Hole {
   proved require in_box_order(pieces)
   claim identical(result.all_pieces(), pieces)
   claim result.has_runs_between(blocks)
+  claim result.runs.map(run => run.order)
+    == block_order.judge_runs(blocks.map(block => block.depth_mm))
   claim every run in result.runs { run.holds_its_pieces() }
   claim if blocks.size > 0 {
     (every piece in result.before_blocks { lies_before(piece, blocks[0]) })
@@ -111,7 +143,9 @@ fn divide(blocks: [Block], pieces: [Piece]) -> Hole {
     else return Hole { before_blocks: pieces, runs: [], after_blocks: [] }
   var start = count_before(pieces, first_block), runs = List<Run>()
   before_blocks = copy pieces[..start]
-  for at, order in block_order.judge_runs(blocks.map(block => block.depth_mm)) {
+  orders = block_order.judge_runs(blocks.map(block => block.depth_mm))
+  for at, order in orders {
+    invariant runs.size == at and every i, run in runs { run.order == orders[i] }
     invariant every i in start..pieces.size { not lies_before(pieces[i], blocks[at]) }
 
     (top, bottom) = (blocks[at], blocks[at + 1])
