@@ -1,8 +1,8 @@
 // Corrects one run, or says why it can't be corrected.
 import ./block_order { Disorder }
 import ./hole { Run }
-import ./placement { Millimetres, Placement }
-import ./rulebook { Rulebook }
+import ./placement { Millimetres, Placement, is_fair_share }
+import ./rulebook { Advice, Rulebook }
 
 pub type Problem = out_of_order(Disorder) | no_rule(Text) | library_failed
 pub type Outcome = corrected(Placement) | uncorrected(Problem)
@@ -25,15 +25,28 @@ pub fn correct(run: Run, rulebook: Rulebook) -> Outcome {
     every i, placed in placement.pieces { placed.length() == run.pieces[i].length_mm }
   }
 
-  // If it isn't short, it's always corrected, with no lost core and no piece made longer.
+  // If it isn't short, it's always corrected, with no lost core and each piece shrunk in
+  // proportion.
   claim if run.order is :in_order(span) and measured(run) >= span.length() {
     succeeds
       and result is :corrected(placement)
       and placement.lost_below == 0
       and every i, placed in placement.pieces {
-        placed.lost_above == 0 and placed.length() <= run.pieces[i].length_mm
+        placed.lost_above == 0
+          and placed.length() <= run.pieces[i].length_mm
+          and is_fair_share(placed.length(), run.pieces[i].length_mm, measured(run), span.length())
       }
   }
+
+  // The library is asked once about a run that's short, and about no other.
+  claim Rulebook.advise.calls.size == if is_short(run) { 1 } else { 0 }
+  claim before Rulebook.advise(_, rocks, shortfall) {
+    rocks == run.pieces.map(piece => piece.rock)
+      and measured(run) + shortfall == run.bottom.depth_mm - run.top.depth_mm
+  }
+
+  // Whatever it advises is done.
+  claim every Rulebook.advise returned advice { succeeds and follows(result, advice) }
 
   span = match run.order {
     :in_order(span) => span
@@ -53,3 +66,19 @@ pub fn correct(run: Run, rulebook: Rulebook) -> Outcome {
 }
 
 spec fn measured(run: Run) -> Int { run.pieces.sum(piece => piece.length_mm) }
+
+spec fn is_short(run: Run) -> Bool {
+  run.order is :in_order(_) and measured(run) < run.bottom.depth_mm - run.top.depth_mm
+}
+
+// The last gap is only a lower limit, since loss that the library leaves unassigned joins it.
+spec fn follows(outcome: Outcome, advice: Advice) -> Bool {
+  match advice {
+    :gaps(gaps) => outcome is :corrected(placement)
+      and gaps.size == placement.pieces.size + 1
+      and (every i, placed in placement.pieces { placed.lost_above == gaps[i] })
+      and placement.lost_below >= gaps[placement.pieces.size]
+    :no_rule(rock) => outcome == :uncorrected(:no_rule(rock))
+    :library_failed => outcome == :uncorrected(:library_failed)
+  }
+}

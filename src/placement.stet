@@ -7,12 +7,20 @@ pub type Length = Int where 1 <= it <= 2_147_483_647, "must be from 1 to 2,147,4
 // The depths of a run's two blocks, once they're known to be in order.
 pub data Span { top: Millimetres, bottom: Millimetres } where top < bottom
 
-pub fn Span.length(self) -> Length { @bottom - @top }
+pub fn Span.length(self) -> Length {
+  claim @top + result == @bottom
+
+  @bottom - @top
+}
 
 // A piece's corrected depths, and the lost core between it and the piece or block above it.
 pub data Placed { lost_above: Int, top: Int, bottom: Int }
 
-pub fn Placed.length(self) -> Int { @bottom - @top }
+pub fn Placed.length(self) -> Int {
+  claim @top + result == @bottom
+
+  @bottom - @top
+}
 
 // A corrected run. `lost_below` is the lost core just above the bottom block.
 pub type Placement {
@@ -77,7 +85,7 @@ pub fn Placement.squeeze(span: Span, lengths: [Millimetres]) -> Placement {
 }
 
 // A shrunken piece is no longer than it was, and less than a millimetre from its exact share.
-spec fn is_fair_share(share: Int, length: Int, measured: Int, target: Int) -> Bool {
+pub spec fn is_fair_share(share: Int, length: Int, measured: Int, target: Int) -> Bool {
   share <= length and -measured < share * measured - length * target < measured
 }
 
