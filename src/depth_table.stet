@@ -2,7 +2,7 @@
 import csv
 import ./correction { Outcome, Problem }
 import ./hole { Piece, Run }
-import ./placement { Placement }
+import ./placement { Placed, Placement, Span }
 
 pub type Kind = piece | lost | uncorrected
 
@@ -24,28 +24,100 @@ pub data Row {
 Row is csv.Csv
 
 pub fn run_rows(run: Run, outcome: Outcome) -> List<Row> {
+  proved require if outcome is :corrected(placement) { placement.pieces.size == run.pieces.size }
+
+  // Each piece has one row, in order, with its own measurements.
+  claim shown(result) == logged(run.pieces)
+  claim every row in result { row.run == run.number }
+  claim match outcome {
+    :corrected(placement) => fills(result, placement.span) and has_depths(result, placement)
+    :uncorrected(problem) => are_uncorrected(result, problem_name(problem))
+  }
+
   match outcome {
     :corrected(placement) => corrected_rows(run, placement)
     :uncorrected(problem) => uncorrected_rows(run.number, run.pieces, problem_name(problem))
   }
 }
 
-pub fn stray_rows(pieces: [Piece]) -> List<Row> { uncorrected_rows(none, pieces, "outside_blocks") }
+pub fn stray_rows(pieces: [Piece]) -> List<Row> {
+  claim shown(result) == logged(pieces)
+  claim every row in result { row.run is none }
+  claim are_uncorrected(result, "outside_blocks")
+
+  uncorrected_rows(none, pieces, "outside_blocks")
+}
+
+// What the geologist wrote down about a piece.
+pub spec data Measurement { box: Int?, position_mm: Int?, length_mm: Int?, rock: Text? }
+
+pub spec fn logged(pieces: [Piece]) -> [Measurement] {
+  pieces.map(piece => Measurement {
+    box: piece.box,
+    position_mm: piece.position_mm,
+    length_mm: piece.length_mm,
+    rock: piece.rock,
+  })
+}
+
+pub spec fn shown(rows: [Row]) -> [Measurement] {
+  piece_rows(rows).map(row => Measurement {
+    box: row.box,
+    position_mm: row.position_mm,
+    length_mm: row.measured_mm,
+    rock: row.rock,
+  })
+}
+
+spec fn piece_rows(rows: [Row]) -> [Row] { rows.filter(row => row.kind != :lost) }
+
+// The rows add up to the run's length, none crosses a block, and each begins where the one before
+// it ends.
+pub spec fn fills(rows: [Row], span: Span) -> Bool {
+  rows.sum(row => row.length_mm else 0) == span.bottom - span.top
+    and (every row in rows { lies_within(row, span) })
+    and every i in 1..rows.size { rows[i].top_mm == rows[i - 1].bottom_mm }
+}
+
+spec fn lies_within(row: Row, span: Span) -> Bool {
+  row.top_mm is some(top)
+    and row.bottom_mm is some(bottom)
+    and row.length_mm == bottom - top
+    and span.top <= top <= bottom <= span.bottom
+}
+
+// Each piece's row has the depths where that piece was placed, and what it lost in shrinking.
+pub spec fn has_depths(rows: [Row], placement: Placement) -> Bool {
+  piece_rows(rows).size == placement.pieces.size
+    and every i, row in piece_rows(rows) { is_placed_at(row, placement.pieces[i]) }
+}
+
+spec fn is_placed_at(row: Row, placed: Placed) -> Bool {
+  row.kind == :piece
+    and row.problem is none
+    and row.top_mm == placed.top
+    and row.bottom_mm == placed.bottom
+    and row.measured_mm is some(measured)
+    and row.expansion_mm == measured - (placed.bottom - placed.top)
+}
+
+pub spec fn are_uncorrected(rows: [Row], problem: Str) -> Bool {
+  every row in rows {
+    row.kind == :uncorrected
+      and row.problem == problem
+      and row.top_mm is none
+      and row.bottom_mm is none
+      and row.length_mm is none
+      and row.expansion_mm is none
+  }
+}
 
 fn corrected_rows(run: Run, placement: Placement) -> List<Row> {
   require placement.pieces.size == run.pieces.size
-
-  // The rows add up to the run's length, and none crosses a block.
-  claim result.sum(row => row.length_mm else 0) == placement.span.length()
-  claim every row in result {
-    row.top_mm is some(top)
-      and row.bottom_mm is some(bottom)
-      and row.length_mm == bottom - top
-      and placement.span.top <= top <= bottom <= placement.span.bottom
-  }
-
-  // Each row begins where the one before it ends.
-  claim every i in 1..result.size { result[i].top_mm == result[i - 1].bottom_mm }
+  claim shown(result) == logged(run.pieces)
+  claim every row in result { row.run == run.number }
+  claim fills(result, placement.span)
+  claim has_depths(result, placement)
 
   var rows = List<Row>()
   for at, placed in placement.pieces {
@@ -53,6 +125,11 @@ fn corrected_rows(run: Run, placement: Placement) -> List<Row> {
       == placement.pieces[..at].sum(done => done.bottom - done.top + done.lost_above)
 
     invariant rows.last()?.bottom_mm == placement.pieces[..at].last()?.bottom
+    invariant every i in 1..rows.size { rows[i].top_mm == rows[i - 1].bottom_mm }
+    invariant every row in rows { lies_within(row, placement.span) }
+    invariant shown(rows) == logged(run.pieces[..at])
+    invariant piece_rows(rows).size == at
+    invariant every i, row in piece_rows(rows) { is_placed_at(row, placement.pieces[i]) }
 
     if placed.lost_above > 0 {
       rows.push(lost_row(run.number, placed.lost_above, placed.top))
