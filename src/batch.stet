@@ -2,7 +2,7 @@
 import io
 import system
 import ./correction { Problem }
-import ./depth_table { Encoder, Row }
+import ./depth_table { Encoder, Row, are_run_rows, are_stray_rows }
 import ./hole { Hole, Piece, Run }
 import ./rulebook { Rulebook }
 
@@ -24,13 +24,20 @@ pub fn Totals.summary(self) -> LogLine {
 
 // Passes the depth table to `add`, a run at a time.
 pub fn reconcile(hole: Hole, rulebook: Rulebook, add: fn([u8]) fails io.Error) -> Totals {
+  // The table has the pieces before the blocks, each run in turn, and the pieces after the blocks.
+  claim if succeeds { write.calls.size == hole.runs.size + 2 }
+  claim before write(_, rows, _) { is_part(rows, hole, write.calls.size) }
+  claim never uses Encoder.encode except [write]
+
   var totals = Totals { stray_pieces: hole.before_blocks.size + hole.after_blocks.size }
   var encoder = Encoder.new()
 
   report_strays(hole.before_blocks, "before the first block")
-  add(encoder.encode(depth_table.stray_rows(hole.before_blocks)))
+  write(edit encoder, depth_table.stray_rows(hole.before_blocks), add)
 
-  for run in hole.runs {
+  for at, run in hole.runs {
+    invariant write.calls.size == at + 1
+
     outcome = correction.correct(run, rulebook)
     rows = depth_table.run_rows(run, outcome)
     match outcome {
@@ -41,12 +48,29 @@ pub fn reconcile(hole: Hole, rulebook: Rulebook, add: fn([u8]) fails io.Error) -
       }
     }
 
-    add(encoder.encode(rows))
+    write(edit encoder, rows, add)
   }
 
   report_strays(hole.after_blocks, "after the last block")
-  add(encoder.encode(depth_table.stray_rows(hole.after_blocks)))
+  write(edit encoder, depth_table.stray_rows(hole.after_blocks), add)
   totals
+}
+
+// Whether these are the right rows for this part of the table, counting from 0.
+spec fn is_part(rows: [Row], hole: Hole, part: Int) -> Bool {
+  if part == 0 {
+    are_stray_rows(rows, hole.before_blocks)
+  } else if part <= hole.runs.size {
+    last correction.correct(run, _) returned outcome
+      and run == hole.runs[part - 1]
+      and are_run_rows(rows, run, outcome)
+  } else {
+    are_stray_rows(rows, hole.after_blocks)
+  }
+}
+
+fn write(edit encoder: Encoder, rows: [Row], add: fn([u8]) fails io.Error) {
+  add(encoder.encode(rows))
 }
 
 fn Totals.count_corrected(edit self, rows: [Row]) {

@@ -25,14 +25,7 @@ Row is csv.Csv
 
 pub fn run_rows(run: Run, outcome: Outcome) -> List<Row> {
   proved require if outcome is :corrected(placement) { placement.pieces.size == run.pieces.size }
-
-  // Each piece has one row, in order, with its own measurements.
-  claim shown(result) == logged(run.pieces)
-  claim every row in result { row.run == run.number }
-  claim match outcome {
-    :corrected(placement) => fills(result, placement.span) and has_depths(result, placement)
-    :uncorrected(problem) => are_uncorrected(result, problem_name(problem))
-  }
+  claim are_run_rows(result, run, outcome)
 
   match outcome {
     :corrected(placement) => corrected_rows(run, placement)
@@ -41,11 +34,25 @@ pub fn run_rows(run: Run, outcome: Outcome) -> List<Row> {
 }
 
 pub fn stray_rows(pieces: [Piece]) -> List<Row> {
-  claim shown(result) == logged(pieces)
-  claim every row in result { row.run is none }
-  claim are_uncorrected(result, "outside_blocks")
+  claim are_stray_rows(result, pieces)
 
   uncorrected_rows(none, pieces, "outside_blocks")
+}
+
+// Each piece has one row, in order, with its own measurements and any depths that it was given.
+pub spec fn are_run_rows(rows: [Row], run: Run, outcome: Outcome) -> Bool {
+  shown(rows) == logged(run.pieces)
+    and (every row in rows { row.run == run.number })
+    and match outcome {
+      :corrected(placement) => fills(rows, placement.span) and has_depths(rows, placement)
+      :uncorrected(problem) => are_uncorrected(rows, problem_name(problem))
+    }
+}
+
+pub spec fn are_stray_rows(rows: [Row], pieces: [Piece]) -> Bool {
+  shown(rows) == logged(pieces)
+    and (every row in rows { row.run is none })
+    and are_uncorrected(rows, "outside_blocks")
 }
 
 // What the geologist wrote down about a piece.
