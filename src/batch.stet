@@ -29,6 +29,27 @@ pub fn reconcile(hole: Hole, rulebook: Rulebook, add: fn([u8]) fails io.Error) -
   claim before write(_, rows, _) { is_part(rows, hole, write.calls.size) }
   claim never uses Encoder.encode except [write]
 
+  // A run whose blocks are out of order is reported, and so is any other that's left uncorrected.
+  claim if succeeds {
+    every run in hole.runs {
+      if run.order is :out_of_order(why) { report_run(run, :out_of_order(why)) called }
+    }
+  }
+
+  claim after correction.correct(run, _) returned :uncorrected(problem) {
+    report_run(run, problem) called
+  }
+
+  // No run is reported for a problem that it didn't have.
+  claim before report_run(run, problem) {
+    last correction.correct(run, _) returned outcome and outcome == :uncorrected(problem)
+  }
+
+  // Pieces outside the blocks are reported too.
+  claim if succeeds {
+    report_strays(hole.before_blocks, _) called and report_strays(hole.after_blocks, _) called
+  }
+
   var totals = Totals { stray_pieces: hole.before_blocks.size + hole.after_blocks.size }
   var encoder = Encoder.new()
 
@@ -82,6 +103,8 @@ fn Totals.count_corrected(edit self, rows: [Row]) {
 }
 
 fn report_strays(pieces: [Piece], place: LogLine) {
+  claim Log.line.calls.size == if pieces.is_empty() { 0 } else { 1 }
+
   first = pieces.first() else return
   count = system.unquoted_line(pieces.size.with_noun("piece", "pieces"))
   Log.line(
@@ -90,6 +113,8 @@ fn report_strays(pieces: [Piece], place: LogLine) {
 }
 
 fn report_run(run: Run, problem: Problem) {
+  claim Log.line.calls.size == 1
+
   place: LogLine = "box {run.top.box}, {run.top.depth_mm} to {run.bottom.depth_mm} mm"
   Log.line("reconcile: not corrected: run {run.number} ({place}): {explain(run, problem)}")
 }
