@@ -29,26 +29,26 @@ pub fn reconcile(hole: Hole, rulebook: Rulebook, add: fn([u8]) fails io.Error) -
   claim before write(_, rows, _) { is_part(rows, hole, write.calls.size) }
   claim never uses Encoder.encode except [write]
 
-  // A run whose blocks are out of order is reported, and so is any other that's left uncorrected.
+  // A run whose blocks are out of order is reported, and so are pieces outside the blocks.
   claim if succeeds {
     every run in hole.runs {
       if run.order is :out_of_order(why) { report_run(run, :out_of_order(why)) called }
     }
   }
 
-  claim after correction.correct(run, _) returned :uncorrected(problem) {
-    report_run(run, problem) called
-  }
-
-  // No run is reported for a problem that it didn't have.
-  claim before report_run(run, problem) {
-    last correction.correct(run, _) returned outcome and outcome == :uncorrected(problem)
-  }
-
-  // Pieces outside the blocks are reported too.
   claim if succeeds {
     report_strays(hole.before_blocks, _) called and report_strays(hole.after_blocks, _) called
   }
+
+  // The totals count each run and each stray piece once.
+  claim if succeeds {
+    result.corrected_runs + result.uncorrected_runs == hole.runs.size
+      and result.uncorrected_runs == report_run.calls.size
+      and result.stray_pieces == hole.before_blocks.size + hole.after_blocks.size
+  }
+
+  // Their lost core and expansion are those of the table.
+  claim if succeeds { result.has_sums_so_far() }
 
   var totals = Totals { stray_pieces: hole.before_blocks.size + hole.after_blocks.size }
   var encoder = Encoder.new()
@@ -58,18 +58,11 @@ pub fn reconcile(hole: Hole, rulebook: Rulebook, add: fn([u8]) fails io.Error) -
 
   for at, run in hole.runs {
     invariant write.calls.size == at + 1
+    invariant totals.corrected_runs + totals.uncorrected_runs == at
+    invariant totals.uncorrected_runs == report_run.calls.size
+    invariant totals.has_sums_so_far()
 
-    outcome = correction.correct(run, rulebook)
-    rows = depth_table.run_rows(run, outcome)
-    match outcome {
-      :corrected(_) => totals.count_corrected(rows)
-      :uncorrected(problem) => {
-        totals.uncorrected_runs += 1
-        report_run(run, problem)
-      }
-    }
-
-    write(edit encoder, rows, add)
+    write(edit encoder, reconcile_run(run, rulebook, edit totals), add)
   }
 
   report_strays(hole.after_blocks, "after the last block")
@@ -77,24 +70,82 @@ pub fn reconcile(hole: Hole, rulebook: Rulebook, add: fn([u8]) fails io.Error) -
   totals
 }
 
+// Corrects or reports one run, adds it to the totals, and returns its rows.
+fn reconcile_run(run: Run, rulebook: Rulebook, edit totals: Totals) -> List<Row> {
+  // The rows show this run's own outcome.
+  claim if succeeds {
+    last correction.correct(run, _) returned outcome and are_run_rows(result, run, outcome)
+  }
+
+  // The run is reported once if it's left uncorrected, and only for the problem that it had.
+  claim after correction.correct(_, _) returned :uncorrected(problem) {
+    report_run(run, problem) called
+  }
+
+  claim if succeeds and run.order is :out_of_order(why) {
+    report_run(run, :out_of_order(why)) called
+  }
+
+  claim report_run.calls.size <= 1
+  claim before report_run(reported, problem) {
+    reported == run
+      and last correction.correct(run, _) returned outcome
+      and outcome == :uncorrected(problem)
+  }
+
+  // It's counted as uncorrected just if it was reported.
+  claim if succeeds {
+    totals.corrected_runs == old totals.corrected_runs + 1 - report_run.calls.size
+      and totals.uncorrected_runs == old totals.uncorrected_runs + report_run.calls.size
+      and totals.lost_mm == old totals.lost_mm + lost_in(result)
+      and totals.expansion_mm == old totals.expansion_mm + expansion_in(result)
+  }
+
+  outcome = correction.correct(run, rulebook)
+  rows = depth_table.run_rows(run, outcome)
+  match outcome {
+    :corrected(_) => totals.count_corrected(rows)
+    :uncorrected(problem) => {
+      totals.uncorrected_runs += 1
+      report_run(run, problem)
+    }
+  }
+
+  rows
+}
+
 // Whether these are the right rows for this part of the table, counting from 0.
 spec fn is_part(rows: [Row], hole: Hole, part: Int) -> Bool {
   if part == 0 {
     are_stray_rows(rows, hole.before_blocks)
   } else if part <= hole.runs.size {
-    last correction.correct(run, _) returned outcome
-      and run == hole.runs[part - 1]
-      and are_run_rows(rows, run, outcome)
+    last reconcile_run(run, _, _) returned made and run == hole.runs[part - 1] and made == rows
   } else {
     are_stray_rows(rows, hole.after_blocks)
   }
 }
 
+// Whether these totals have the lost core and expansion of all the runs' rows so far.
+spec fn Totals.has_sums_so_far(self) -> Bool {
+  @lost_mm == reconcile_run.calls.sum(call => lost_in(call.result else []))
+    and @expansion_mm == reconcile_run.calls.sum(call => expansion_in(call.result else []))
+}
+
+spec fn lost_in(rows: [Row]) -> Int {
+  rows.sum(row => if row.kind == :lost { row.length_mm else 0 } else { 0 })
+}
+
+spec fn expansion_in(rows: [Row]) -> Int { rows.sum(row => row.expansion_mm else 0) }
+
+// All rows go through here, since a claim can't name the calls of `add`.
 fn write(edit encoder: Encoder, rows: [Row], add: fn([u8]) fails io.Error) {
   add(encoder.encode(rows))
 }
 
 fn Totals.count_corrected(edit self, rows: [Row]) {
+  claim @lost_mm == old @lost_mm + lost_in(rows)
+  claim @expansion_mm == old @expansion_mm + expansion_in(rows)
+
   @corrected_runs += 1
   for row in rows {
     if row.kind == :lost and row.length_mm is some(lost) { @lost_mm += lost }

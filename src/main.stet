@@ -40,6 +40,20 @@ fn refuse_overwriting_input(options: Options) {
 }
 
 fn run(options: Options) -> Totals {
+  // The batch works through the hole that the two logs make.
+  claim before batch.reconcile(given, _, _) {
+    any Hole.new(blocks, pieces) returned made {
+      made == given
+        and (any logs.read_blocks returned read { read == blocks })
+        and any logs.read_pieces returned read { read == pieces }
+    }
+  }
+
+  // Its totals are the ones that are returned.
+  claim if succeeds {
+    batch.reconcile.calls.size == 1 and every batch.reconcile returned totals { totals == result }
+  }
+
   refuse_overwriting_input(options)
   rulebook = Rulebook.open(grants.readable(options.rules.path())) catch e {
     fail Failure { message: "{options.rules}: {system.unquoted_line(e.message)}" }
@@ -58,6 +72,14 @@ fn run(options: Options) -> Totals {
 }
 
 fn main() -> u8 {
+  // Given a valid command line, it exits with 0 just if nothing was left uncorrected.
+  claim cli.read<Options> failed _ or run called
+  claim every run returned totals {
+    result == if totals.uncorrected_runs == 0 and totals.stray_pieces == 0 { 0 } else { 1 }
+  }
+
+  claim if run failed _ { result == 2 }
+
   options = cli.read<Options>("reconcile") catch e { return cli.report(e) }
   totals = run(options) catch e {
     return match e {
