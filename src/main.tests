@@ -1,5 +1,10 @@
 import csv
+import random
+import sim
 import system { FakeDisk, FakeEnv, FakeLog, FakeStdout }
+import ./lost_core { LostCore, NoRule, Rules }
+import ./model { BoxedBlock, BoxedPiece, Boxes }
+import ./placement { Length, Millimetres }
 
 with Env = FakeEnv.new(),
   Fs, Disk, FileInfo, FileControl = FakeDisk.new(),
@@ -9,12 +14,12 @@ with Env = FakeEnv.new(),
 const header =
   "run,kind,box,position_mm,rock,measured_mm,top_mm,bottom_mm,length_mm,expansion_mm,problem\n"
 
-// Runs the command on logs with these rows, and the real library with testdata/site.rules.
-fn reconcile(blocks: Str, pieces: Str, more_arguments: Str = "") -> u8 {
+// Runs the command on logs with these rows, and the real library with these rules from testdata/.
+fn reconcile(blocks: Str, pieces: Str, more_arguments: Str = "", rules: Str = "site.rules") -> u8 {
   Fs.files["blocks"] = concat(["box,position_mm,depth_mm\n", blocks])
   Fs.files["pieces"] = concat(["box,position_mm,length_mm,rock\n", pieces])
   Env.arguments =
-    "--rules testdata/site.rules --blocks blocks --pieces pieces {more_arguments}".words()
+    "--rules testdata/{rules} --blocks blocks --pieces pieces {more_arguments}".words()
       .map(word => "{word}")
   main()
 }
@@ -148,4 +153,114 @@ test "the printed table keeps the spec's rules for any hole" (boxes: List<Found>
   }
 
   expect exit_code == if is_all_corrected { 0 } else { 1 }
+}
+
+// A real crash of the library would end the test. So this panics in its place, as the call would,
+// and leaves everything else to the library.
+type PanicsOnOddCodes {}
+
+PanicsOnOddCodes is LostCore {
+  forward load, checksum
+
+  fn place(self, rules: Rules, rocks: [Text], shortfall: Length) -> List<Millimetres> fails NoRule {
+    odd = rocks.find_where(code => model.Rock.all.any(rock => rock.is_odd and rock.code == code))
+    gaps = rules.place(rocks[..odd else rocks.size], shortfall)
+    if odd is not none { panic("the library crashed") }
+    gaps
+  }
+}
+
+// Makes up a hole. Most of its runs are sound, so that a fault has neighbours to spoil.
+fn random_boxes(edit rng: random.Rng) -> Boxes {
+  // A piece that follows a block straight away has that block's position, and so does a block.
+  var boxes = Boxes {}, box = 8, position = 0, depth = 5000
+  for _ in 0..rng.below(40) {
+    match rng.below(10) {
+      0 => {
+        box += 1
+        position = 0
+      }
+      1 => position += 1
+      2..=4 => {
+        earlier = rng.choice(boxes.blocks)?.depth else depth
+        depth = match rng.below(12) {
+          0 => earlier
+          1 => max(depth - 200, 0)
+          else => depth + 200 * (1 + rng.below(4))
+        }
+
+        boxes.blocks.push(BoxedBlock { box, position, depth })
+      }
+      else => {
+        length = if rng.below(2) == 0 { 200 } else { 1 + rng.below(400) }
+        rocks = if rng.below(2) == 0 { model.Rock.all[..2] } else { model.Rock.all[..] }
+        rock = rocks[rng.below(rocks.size)]
+        blocks_before = boxes.blocks.size
+        boxes.pieces.push(BoxedPiece { box, position, length, rock, blocks_before })
+        position += length
+      }
+    }
+  }
+
+  boxes
+}
+
+// Returns the rows of the two logs, in any order that keeps blocks at one position in theirs.
+fn shuffled_logs(boxes: Boxes, edit rng: random.Rng) -> (Text, Text) {
+  var blocks = boxes.blocks.chunks_by(block => (block.box, block.position)).map(together => {
+    together.map(block => "{block.box},{block.position},{block.depth}\n").join("")
+  })
+
+  var pieces = boxes.pieces.map(piece => {
+    "{piece.box},{piece.position},{piece.length},{piece.rock.code}\n"
+  })
+
+  rng.shuffle(edit blocks)
+  rng.shuffle(edit pieces)
+  (blocks.join(""), pieces.join(""))
+}
+
+test "the table, the reports and the totals agree with a plain model" (
+  seed: u64,
+  has_default_rule: Bool,
+) with LostCore = PanicsOnOddCodes {} {
+  var rng = random.new(seed)
+  boxes = random_boxes(edit rng)
+  (blocks, pieces) = shuffled_logs(boxes, edit rng)
+  expected = model.expected(boxes, has_default_rule)
+  sim.allow_panics(expected.log.count(line => line.contains("the rules library failed")))
+
+  rules = if has_default_rule { "site.rules" } else { "no_default.rules" }
+  exit_code = reconcile(blocks, pieces, rules: rules)
+  expect Stdout.out.utf8_lossy() == header + expected.rows
+  expect Log.lines == expected.log
+  expect exit_code == expected.exit_code
+}
+
+test "the made-up holes have every kind of case" {
+  var rng = random.new(1), printed = "", has_shared_position = false, has_piece_at_block = false
+  for i in 0..200 {
+    boxes = random_boxes(edit rng)
+    expected = model.expected(boxes, i % 2 == 0)
+    printed += expected.rows + expected.log.join("\n")
+    spots = Set.of(boxes.blocks.map(block => (block.box, block.position)))
+    if spots.size < boxes.blocks.size { has_shared_position = true }
+    if boxes.pieces.any(piece => spots.has((piece.box, piece.position))) {
+      has_piece_at_block = true
+    }
+  }
+
+  expect has_shared_position and has_piece_at_block
+  for words in [
+    "library_failed",
+    "no_rule",
+    "no deeper",
+    "would cross",
+    "same depths",
+    "before the first block",
+    "after the last block",
+    ",piece,10,",
+  ] {
+    expect printed.contains(words)
+  }
 }

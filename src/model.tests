@@ -1,0 +1,167 @@
+// A slow, plain version of the whole command, written from README.md, NOTES.md and lostcore.h. It
+// uses none of the program's code, so that one slip can't change both.
+
+// testdata/no_default.rules has the same rules as testdata/site.rules, but only for those `listed`.
+pub table Rock | code: Str | is_odd: Bool | is_listed: Bool | weight: Int | halves_above: Int
+    | most: Int? {
+  coal      | "Coal" | false | true  | 6 | 1 | none
+  sandstone | "SST"  | false | true  | 1 | 0 | none
+  clay      | "CLAY" | false | false | 3 | 2 | none
+  shale     | "sh"   | false | false | 2 | 0 | 150
+  granite   | "GR"   | false | false | 0 | 0 | none
+  doubtful  | "SST?" | true  | false | 0 | 0 | none
+  blank     | ""     | true  | false | 0 | 0 | none
+}
+
+pub data BoxedBlock { box: Int, position: Int, depth: Int }
+
+// `blocks_before` is how many blocks lie before it in the boxes.
+pub data BoxedPiece { box: Int, position: Int, length: Int, rock: Rock, blocks_before: Int }
+
+// Both lists are in the order of the boxes.
+pub data Boxes { blocks: List<BoxedBlock> = [], pieces: List<BoxedPiece> = [] }
+
+// `rows` is the table without its header.
+pub data Expected { rows: Text = "", log: List<Text> = [], exit_code: u8 = 0 }
+
+data Refusal { name: Str, reason: Text }
+
+pub fn expected(boxes: Boxes, has_default_rule: Bool) -> Expected {
+  var expected = Expected {}, corrected = 0, lost = 0, expansion = 0
+  runs = max(boxes.blocks.size - 1, 0)
+  expected.add_strays(boxes.after_block(0), "before the first block")
+  for number in 1..=runs {
+    (top, bottom) = (boxes.blocks[number - 1], boxes.blocks[number])
+    pieces = boxes.after_block(number)
+    shortfall = bottom.depth - top.depth - pieces.sum(piece => piece.length)
+    refusal = boxes.disorder(number)
+      else if shortfall > 0 { library_refusal(pieces, has_default_rule) } else { none }
+
+    if refusal is some(why) {
+      place = "box {top.box}, {top.depth} to {bottom.depth} mm"
+      expected.add_uncorrected("{number}", pieces, why.name, "run {number} ({place}): {why.reason}")
+      continue
+    }
+
+    corrected += 1
+    if shortfall > 0 {
+      lost += shortfall
+      expected.add_short_run(number, top.depth, bottom.depth, pieces)
+    } else {
+      expansion -= shortfall
+      expected.add_full_run(number, top.depth, bottom.depth, pieces)
+    }
+  }
+
+  if boxes.blocks.size > 0 {
+    expected.add_strays(boxes.after_block(boxes.blocks.size), "after the last block")
+  }
+
+  amounts = "{lost} mm of lost core and {expansion} mm of expansion"
+  expected.log.push("reconcile: corrected {corrected} of {runs} runs, with {amounts}")
+  expected
+}
+
+// Blocks are counted from 1 here.
+fn Boxes.after_block(self, number: Int) -> List<BoxedPiece> {
+  @pieces.filter(piece => piece.blocks_before == number)
+}
+
+fn Boxes.disorder(self, number: Int) -> Refusal? {
+  depths = @blocks.map(block => block.depth)
+  (top, bottom) = (depths[number - 1], depths[number])
+  var same_runs = 0
+  for i in 1..depths.size {
+    if depths[i - 1] == top and depths[i] == bottom { same_runs += 1 }
+  }
+
+  reason: Text = if bottom <= top {
+    "the bottom one is no deeper than the top"
+  } else if depths.filter(depth => top < depth < bottom).min() is some(inside) {
+    "it would cross the one at {inside} mm"
+  } else if same_runs > 1 {
+    "another run has the same depths"
+  } else {
+    return none
+  }
+
+  Refusal { name: "blocks_out_of_order", reason: "blocks out of order: {reason}" }
+}
+
+// The library stops at the first piece that it can't look up.
+fn library_refusal(pieces: [BoxedPiece], has_default_rule: Bool) -> Refusal? {
+  var codes = List<Text>()
+  for piece in pieces { codes.push_unique("\"{piece.rock.code}\"") }
+
+  for piece in pieces {
+    if piece.rock.is_odd {
+      reason = "the rules library failed on the rock codes {codes.join(", ")}"
+      return Refusal { name: "library_failed", reason }
+    }
+
+    if not piece.rock.is_listed and not has_default_rule {
+      reason = "there's no rule for the rock code \"{piece.rock.code}\""
+      return Refusal { name: "no_rule", reason }
+    }
+  }
+
+  none
+}
+
+fn Expected.add_strays(edit self, pieces: [BoxedPiece], place: Str) {
+  first = pieces.first() else return
+  count = pieces.size.with_noun("piece", "pieces")
+  report = "{count} {place}, from box {first.box} at {first.position} mm"
+  @add_uncorrected("", pieces, "outside_blocks", report)
+}
+
+fn Expected.add_uncorrected(edit self, run: Str, pieces: [BoxedPiece], problem: Str, report: Str) {
+  for piece in pieces { @rows += "{run},uncorrected,{piece.cells()},,,,,{problem}\n" }
+  @log.push("reconcile: not corrected: {report}")
+  @exit_code = 1
+}
+
+fn Expected.add_short_run(edit self, run: Int, top: Int, bottom: Int, pieces: [BoxedPiece]) {
+  shortfall = bottom - top - pieces.sum(piece => piece.length)
+  weights = pieces.map(piece => piece.rock.weight)
+  var reached = top, lost_below = 0
+  for i, piece in pieces {
+    due = share_of(shortfall, weights, i)
+    share = min(due, piece.rock.most else due)
+    above = share * piece.rock.halves_above / 2
+    start = reached + lost_below + above
+    @add_lost(run, reached, start)
+    @add_piece(run, piece, start, start + piece.length)
+    reached = start + piece.length
+    lost_below = share - above
+  }
+
+  @add_lost(run, reached, bottom)
+}
+
+fn Expected.add_full_run(edit self, run: Int, top: Int, bottom: Int, pieces: [BoxedPiece]) {
+  lengths = pieces.map(piece => piece.length)
+  var reached = top
+  for i, piece in pieces {
+    end = reached + share_of(bottom - top, lengths, i)
+    @add_piece(run, piece, reached, end)
+    reached = end
+  }
+}
+
+// Divides `whole` by weight, with each boundary rounded down, and returns one share.
+fn share_of(whole: Int, weights: [Int], i: Int) -> Int {
+  if weights[i] == 0 { return 0 }
+  whole * weights[..i + 1].sum() / weights.sum() - whole * weights[..i].sum() / weights.sum()
+}
+
+fn Expected.add_piece(edit self, run: Int, piece: BoxedPiece, top: Int, bottom: Int) {
+  length = bottom - top
+  @rows += "{run},piece,{piece.cells()},{top},{bottom},{length},{piece.length - length},\n"
+}
+
+fn Expected.add_lost(edit self, run: Int, top: Int, bottom: Int) {
+  if top < bottom { @rows += "{run},lost,,,,,{top},{bottom},{bottom - top},,\n" }
+}
+
+fn BoxedPiece.cells(self) -> Text { "{@box},{@position},{@rock.code},{@length}" }
