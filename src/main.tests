@@ -83,6 +83,51 @@ test "--out can't be an input" {
   expect Log.lines[0].starts_with("reconcile: --out would overwrite the input")
 }
 
+test "--out has the old table or the whole new one, whatever the disk does" {
+  Fs.files["table"] = concat(["the last table"])
+  var exit_code: u8 = 0
+  simulate(() => {
+    exit_code = reconcile("1,0,0\n1,0,70\n1,0,90\n", "", "--out table")
+  })
+
+  saved = Fs.files["table"].utf8_lossy()
+  is_whole = saved == header + "1,lost,,,,,0,70,70,,\n2,lost,,,,,70,90,20,,\n"
+  expect (exit_code == 0 and is_whole)
+    or (exit_code == 2 and (is_whole or saved == "the last table"))
+}
+
+test "two pieces at one position stop the command before it writes anything" {
+  expect reconcile("1,0,0\n2,0,900\n", "1,70,5,SST\n1,70,9,SH\n") == 2 and Stdout.out == ""
+  expect Log.lines == ["reconcile: pieces: two pieces are in box 1 at 70 mm"]
+}
+
+test "a faulty rule stops the command before it writes anything" {
+  expect reconcile("1,0,0\n2,0,900\n", "", rules: "bad_rules/twice") == 2 and Stdout.out == ""
+  expect Log.lines == ["reconcile: testdata/bad_rules/twice: line 3: this code already has a rule"]
+}
+
+test "a run is reported and left uncorrected if the library gives it too much lost core" {
+  sim.allow_panics(1)
+  LostCore.place.answer_next([100, 101])
+  expect reconcile("1,0,0\n2,0,1000\n3,0,2000\n", "1,0,800,SST\n2,0,800,SST\n") == 1
+  expect Stdout.out == header + """
+    1,uncorrected,1,0,SST,800,,,,,library_failed
+    2,piece,2,0,SST,800,1000,1800,800,0,
+    2,lost,,,,,1800,2000,200,,
+
+    """
+  expect Log.lines == [
+    `reconcile: not corrected: run 1 (box 1, 0 to 1000 mm): the rules library failed on the rock codes "SST"`,
+    "reconcile: corrected 1 of 2 runs, with 200 mm of lost core and 0 mm of expansion",
+  ]
+}
+
+test "a rock code can't forge a line of the report" with LostCore = PanicsOnOddCodes {} {
+  sim.allow_panics(1)
+  expect reconcile("1,0,0\n2,0,1000\n", "1,0,10,SST?\n1,10,10,\"X\nreconcile: corrected\"\n") == 1
+  expect Log.lines.size == 2 and Log.lines[0].ends_with(`"SST?", "X\x0areconcile: corrected"`)
+}
+
 // What a geologist finds next in the boxes. A block's depth is a step from the one before.
 type Found = block(Step) | piece(ShortLength, Rock)
 type Step = Int where -10 <= it <= 60
