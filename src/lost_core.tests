@@ -59,6 +59,21 @@ test "a rock with no rule is named" {
   expect rules.place(["COAL\0X"], 70) fails NoRule { piece: 0 }
 }
 
+test "rules at the ends of their ranges never assign more than the shortfall" {
+  rules = Rules.load(grants.readable("testdata/extreme.rules"))
+  most = 2_147_483_647
+  expect rules.place(["HEAVY"], most) == [1_073_741_823, 1_073_741_824]
+  expect rules.place(List.filled(100_000, "HEAVY"), most).sum() == most
+  expect rules.place(["NOTHING", "HEAVY"], 100) == [0, 25, 25]
+  expect rules.place(["UP", "ROUND"], most) == [10, 5, 6]
+}
+
+test "a code is matched whole" {
+  rules = Rules.load(grants.readable("testdata/extreme.rules"))
+  expect rules.place(["abcdefg8"], 9) == [0, 9] and rules.place(["abcdefg"], 9) == [9, 0]
+  expect rules.place([each("ABCDEFG9", "ABCDEF", "UPPER")], 9) fails NoRule { piece: 0 }
+}
+
 // testdata/site.rules, with the halves of each share that go above the piece.
 table SiteRock | code: Str  | weight: Int | halves_above: Int | most: Int {
   coal         | "COAL"     | 6           | 1                 | 2_147_483_647

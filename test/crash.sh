@@ -68,3 +68,6 @@ expect_stop_after 'echo "* above 1" > rules'
 expect_stop_after 'echo "* above 1" > new; mv new rules'
 expect_stop_after 'echo nonsense > rules'
 expect_stop_after 'rm rules'
+
+# A change that keeps the file's size and its bytes, and only swaps two of them.
+expect_stop_after 'printf "COAL around 1\n* below 6\n" > rules'

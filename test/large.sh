@@ -37,3 +37,27 @@ awk -F, '
     }
   }
 ' table
+
+# Each run that crashed is reported, and no other.
+sed -n 's/^reconcile: not corrected: run \([0-9]*\) .*/\1/p' err > reported
+awk 'BEGIN { for (run = 100; run <= 20000; run += 100) print run }' | cmp - reported
+
+# The summary's totals are what the logged lengths of the other runs come to.
+awk -F, '
+  NR > 1 && $1 % 100 != 0 { measured[$1] += $3 }
+  END {
+    for (run in measured) {
+      if (measured[run] < 3000) lost += 3000 - measured[run]
+      else expansion += measured[run] - 3000
+    }
+    printf "reconcile: corrected 19800 of 20000 runs, "
+    printf "with %d mm of lost core and %d mm of expansion\n", lost, expansion
+  }
+' pieces > summary
+tail -n 1 err | diff summary -
+
+# The crashes changed no other run: each has the rows that it gets in a batch with no crash.
+sed 's/SST?/SST/' pieces > mended
+"$PROGRAM" --rules rules --blocks blocks --pieces mended --out calm_table 2> calm_err
+awk -F, 'NR > 1 && $1 % 100 != 0' calm_table > calm_rows
+awk -F, 'NR > 1 && $1 % 100 != 0' table | cmp calm_rows -
