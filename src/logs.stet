@@ -11,9 +11,29 @@ pub SamePosition is Shown {
 
 const options = csv.RecordOptions { trim_cells: true }
 
-pub fn read_blocks(text: Str) -> List<Block> { csv.decode<Block>(text, ',', options) }
+pub fn read_blocks(text: Str) -> List<Block> {
+  // Every row that the CSV reader gives is kept as it is.
+  claim if succeeds {
+    csv.decode<Block>(text, ',', options) returns rows and result == rows
+  }
+
+  csv.decode<Block>(text, ',', options)
+}
 
 pub fn read_pieces(text: Str) -> List<Piece> {
+  claim if succeeds {
+    csv.decode<Piece>(text, ',', options) returns rows and result == rows
+  }
+
+  // No two pieces have one position, so their order in the boxes doesn't depend on the log's.
+  claim if succeeds {
+    every j in 0..result.size {
+      every i in 0..j {
+        result[i].box != result[j].box or result[i].position_mm != result[j].position_mm
+      }
+    }
+  }
+
   pieces = csv.decode<Piece>(text, ',', options)
   var taken = Set<(Int, Int)>()
   for piece in pieces {
