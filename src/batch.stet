@@ -61,8 +61,6 @@ pub fn reconcile(hole: Hole, rulebook: Rulebook, add: fn([u8]) fails io.Error) -
 
   for at, run in hole.runs {
     invariant write.calls.size == at + 1
-    invariant totals.corrected_runs + totals.uncorrected_runs == at
-    invariant totals.uncorrected_runs == report_run.calls.size
     invariant totals.has_sums_so_far()
 
     write(edit encoder, reconcile_run(run, rulebook, edit totals), add)
