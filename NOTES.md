@@ -5,6 +5,9 @@
   goes backward. But correcting the other two could put a piece across the block at 12 or 13 m, and
   two pieces at one depth. So a run's blocks also count as out of order if another block's depth is
   strictly between them, or if another run has the same two depths.
+- **Is a sound run out of order if it's shallower than an earlier one?** With blocks at 20, 30, 10
+  and 20 m, as when boxes are misnumbered, only the middle run is refused. The other two cross no
+  block and share no depth, so they're corrected, and the table's depths then go back up the hole.
 - **Are two blocks at the same depth out of order?** Taken as yes, since no piece fits between them.
   The runs on either side are still corrected.
 - **What becomes of a run on which the rules library crashes?** It's reported and left uncorrected,
@@ -30,6 +33,9 @@
 - Pieces before the first block or after the last are reported and left uncorrected.
 - Two pieces at one position, or any faulty row or rule, stop the command before it writes anything.
 - The library is asked only about runs that are short, so an odd rock code in any other does no harm.
+- If a short run has both an odd rock code and a rock with no rule, the first of them decides its
+  problem. A code with a zero byte in it comes before either, and has no rule even if `*` has one.
+- When loss is shared out or pieces shrink, each running total is rounded down to a millimetre.
 - There's no limit on how much of a run may be lost or expanded. A tiny piece can shrink to 0 mm.
 - If the rules file is changed, replaced or removed during the batch and the library then crashes,
   the command stops with 2, so that a hole never mixes two sets of rules.

@@ -42,20 +42,51 @@ The library crashes on a rock code that isn't 1 to 8 ASCII letters and digits. I
 of its own, so that costs one run. The rules are then loaded again, and the batch goes on.
 
 ## What's proved, and what isn't
-Proved, whatever the library answers:
-- Every corrected piece lies between its run's blocks, and no other block's depth is inside that run.
-- A run's pieces keep their order and never overlap.
+The proofs begin with the rows that the CSV reader gives, and end with the rows that the CSV writer
+is given. They hold whatever the library answers, for a batch that runs to its end.
+
+**The hole**
+- The batch works through all the blocks and pieces that were read. No two pieces share a position.
+- Each pair of blocks that are neighbours in the boxes makes a run. Every piece is kept once, in box
+  order, in the run that it lies in. A piece is called outside the blocks only if it is.
+- A run's blocks count as out of order just if the bottom one is no deeper than the top, another
+  block's depth is between them, or another run has the same depths. So blocks that only get deeper
+  spoil no run, and no depth belongs to two corrected runs.
+
+**Each run**
+- Every corrected piece lies between its run's blocks. The pieces keep their order and never overlap.
 - A run's corrected lengths and lost core add up to exactly its block-to-block length.
-- A run whose bottom block is no deeper than its top one is left uncorrected. If the blocks only get
-  deeper, the check of their order refuses no run.
-- Dividing a hole into runs keeps every piece once, in box order, between the blocks that it lay
-  between.
-- Pieces keep their measured lengths unless their run is overfull. Then none grows, and there's no
-  lost core.
+- A run whose blocks are out of order is reported and left uncorrected.
+- Any other run that isn't short is corrected, with no lost core. No piece grows, and each is within
+  a millimetre of its share of the run.
+- The library is asked only about short runs, with their own rocks and shortfall. If an answer comes
+  back, the run is corrected. Its pieces keep their measured lengths, each has the lost core above it
+  that the library gave, and the rest is at the bottom.
 
-Checked on every call: the library never assigns more lost core than the run is short of. If it did,
-the run would be left uncorrected, as after a crash.
+**The table and the reports**
+- Every piece has exactly one row, in box order, with its own measurements. A corrected piece's row
+  has its own depths and expansion, and an uncorrected one's has none.
+- A corrected run's rows go from its top block to its bottom one, with no gap and no overlap.
+- Each run that's left uncorrected gets one report, and no other run gets any. Pieces outside the
+  blocks are reported too.
+- The totals count every run once, and their lost core and expansion are the sums of the table's.
+- After a batch, the exit code is 0 if nothing was left uncorrected, and 1 otherwise.
 
-Only tested: the C library, that a short run is corrected as it advises, recovery from its crashes,
-reading the logs, the reports and totals, and that each piece reaches the table with its own depths.
-A hole of 500,000 pieces with 200 crashes takes about 4 seconds and 75 MB.
+It's also proved that a batch gives up only if the table can't be written, or if the rules' checksum
+has changed or can't be had. It exits with 2 then. It isn't proved that the program never panics.
+
+**Checked on every call of the library:** it never assigns more lost core than the run is short of.
+If it did, the run would be left uncorrected, as after a crash. The rules' checksum is then compared
+with the first. It has 32 bits, so it notices an edit, but not a file that was crafted to match.
+
+**Only tested**
+- The C library and its glue: reading the rules, and sharing out the loss by them.
+- That a good answer does come back from the library's process, and that after a crash the rules are
+  loaded again. test/crash.sh and test/large.sh crash the real library.
+- Opening the right files and parsing their CSV, and writing the rows as CSV to the output.
+- That `--out` is saved whole or not at all, and can't name an input.
+- The words and numbers that are printed in the reports and the summary, and the `problem` names.
+
+src/model.tests is a plain version of the whole command. On generated holes, the table, the reports
+and the exit code have to match it exactly. A hole of 500,000 pieces with 200 crashes takes about 4
+seconds and 75 MB.
