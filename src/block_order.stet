@@ -41,6 +41,11 @@ pub fn judge_runs(depths: [Millimetres]) -> List<Order> {
     if order is :out_of_order(why) { has_disorder(depths, run, why) }
   }
 
+  // If two runs have the same depths, neither is corrected.
+  claim every run, order in result {
+    if order is :in_order(_) { not has_disorder(depths, run, :repeated) }
+  }
+
   sorted = depths.sorted()
   repeated = repeated_runs(depths)
   List.filled_by(max(depths.size - 1, 0), run => {

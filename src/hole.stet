@@ -73,6 +73,11 @@ pub fn Hole.new(blocks: [Block], take pieces: List<Piece>) -> Hole {
     every run in result.runs { run.order is :in_order(_) }
   }
 
+  // If two runs have the same depths, neither is corrected.
+  claim every i, run in result.runs {
+    if run.order is :in_order(_) { not has_disorder(depths, i, :repeated) }
+  }
+
   pieces.sort_by(piece => piece.spot())
   divide(as_boxed(blocks), pieces)
 }
