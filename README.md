@@ -70,9 +70,9 @@ is given. They hold whatever the library answers, for a batch that runs to its e
 - Each run that's left uncorrected gets one report, and no other run gets any. Pieces outside the
   blocks are reported too.
 - The totals count every run once, and their lost core and expansion are the sums of the table's.
-- After a batch, the exit code is 0 if nothing was left uncorrected, and 1 otherwise.
+- Once the table is complete, the exit code is 0 if nothing was left uncorrected, and 1 otherwise.
 
-It's also proved that a batch gives up only if the table can't be written, or if the rules' checksum
+It's also proved that a batch gives up just if the table can't be written, or if the rules' checksum
 has changed or can't be had. It exits with 2 then. It isn't proved that the program never panics.
 
 **Checked on every call of the library:** it never assigns more lost core than the run is short of.

@@ -40,8 +40,8 @@ pub fn reconcile(hole: Hole, rulebook: Rulebook, add: fn([u8]) fails io.Error) -
     report_strays(hole.before_blocks, _) called and report_strays(hole.after_blocks, _) called
   }
 
-  // It stops early only if the table can't be written, or the rules are no longer the same.
-  claim if fails { write failed _ or Rulebook.advise failed _ }
+  // It stops early just if the table can't be written, or the rules are no longer the same.
+  claim fails == (write failed _ or Rulebook.advise failed _)
 
   // The totals count each run and each stray piece once.
   claim if succeeds {

@@ -45,8 +45,9 @@ pub fn correct(run: Run, rulebook: Rulebook) -> Outcome {
       and measured(run) + shortfall == run.bottom.depth_mm - run.top.depth_mm
   }
 
-  // Whatever it advises is done.
+  // Whatever it advises is done, and a change of the rules is never passed over.
   claim every Rulebook.advise returned advice { succeeds and follows(result, advice) }
+  claim fails == Rulebook.advise failed _
 
   span = match run.order {
     :in_order(span) => span

@@ -49,9 +49,9 @@ fn run(options: Options) -> Totals {
     }
   }
 
-  // Its totals are the ones that are returned.
+  // It succeeds only if the batch did, and returns the batch's totals.
   claim if succeeds {
-    batch.reconcile.calls.size == 1 and every batch.reconcile returned totals { totals == result }
+    batch.reconcile.calls.size == 1 and any batch.reconcile returned totals { totals == result }
   }
 
   refuse_overwriting_input(options)
