@@ -73,6 +73,12 @@ test "a faulty log stops the command before it writes anything" {
   expect Log.lines == ["reconcile: blocks: depth_mm: must be a whole number, on line 3"]
 }
 
+test "a second file for an option is refused, and doesn't replace the first" {
+  Fs.files["more_pieces"] = concat(["box,position_mm,length_mm,rock\n2,0,1000,SST\n"])
+  expect reconcile("1,0,0\n2,0,1000\n3,0,2000\n", "1,0,1000,SST\n", "--pieces more_pieces") == 2
+  expect Stdout.out == "" and Log.lines == ["reconcile: --pieces was given twice (see --help)"]
+}
+
 test "--out saves the table" {
   expect reconcile("1,0,0\n1,0,70\n", "", "--out table") == 0 and Stdout.out == ""
   expect io.read_text("table") == header + "1,lost,,,,,0,70,70,,\n"
