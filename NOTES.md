@@ -42,5 +42,6 @@
 - Depths, positions and lengths go up to 2,147,483,647 mm, the most that the library is sure to hold.
   A piece is at least 1 mm long.
 - Columns are found by name, others are ignored, and spaces around a cell are dropped.
+- No option may be given twice, so a hole's pieces have to be in one log.
 - `--out` may not name an input. A rock code that a spreadsheet would run as a formula is written
   with a ' before it.

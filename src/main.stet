@@ -80,7 +80,7 @@ fn main() -> u8 {
 
   claim if run failed _ { result == 2 }
 
-  options = cli.read<Options>("reconcile") catch e { return cli.report(e) }
+  options = cli.read<Options>("reconcile", reject_repeats: true) catch e { return cli.report(e) }
   totals = run(options) catch e {
     return match e {
       Failure(failure) => io.report(2, "reconcile: {failure.message}")

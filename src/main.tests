@@ -79,6 +79,13 @@ test "a second file for an option is refused, and doesn't replace the first" {
   expect Stdout.out == "" and Log.lines == ["reconcile: --pieces was given twice (see --help)"]
 }
 
+test "no option may be given twice" {
+  option = each("--rules", "--blocks", "--pieces", "--out")
+  expect reconcile("1,0,0\n2,0,1000\n", "", "--out table {option} other") == 2
+  expect Log.lines == ["reconcile: {option} was given twice (see --help)"]
+  expect not Fs.files.has("table") and not Fs.files.has("other")
+}
+
 test "--out saves the table" {
   expect reconcile("1,0,0\n1,0,70\n", "", "--out table") == 0 and Stdout.out == ""
   expect io.read_text("table") == header + "1,lost,,,,,0,70,70,,\n"
