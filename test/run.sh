@@ -45,6 +45,11 @@ printf '\357\273\277# The site.\r\nCOAL around 6\r\n' > windows
 expect_exit 0 windows
 diff expected out
 
+# One whose lines end in CR alone, as on an old Mac.
+printf '* below 1 # any other\rCOAL around 6\r' > mac
+expect_exit 0 mac
+diff expected out
+
 # A rules file that takes the library more than one read.
 awk 'BEGIN { for (i = 0; i < 5000; i++) print "R" i, "above 1"; print "COAL around 6" }' > many
 expect_exit 0 many
