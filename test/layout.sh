@@ -1,0 +1,41 @@
+#!/bin/sh
+# A rules file means what an editor shows, however its lines end and wherever its comments are.
+set -eu
+
+printf 'box,position_mm,depth_mm\n1,0,0\n2,0,1000\n' > blocks
+printf 'box,position_mm,length_mm,rock\n1,0,100,SST\n1,100,100,COAL\n1,200,100,SH\n' > pieces
+
+# Each word of each rule shows in this table.
+cat > expected <<'END'
+run,kind,box,position_mm,rock,measured_mm,top_mm,bottom_mm,length_mm,expansion_mm,problem
+1,piece,1,0,SST,100,0,100,100,0,
+1,lost,,,,,100,300,200,,
+1,piece,1,100,COAL,100,300,400,100,0,
+1,lost,,,,,400,650,250,,
+1,piece,1,200,SH,100,650,750,100,0,
+1,lost,,,,,750,1000,250,,
+END
+
+reconcile() { "$PROGRAM" --rules rules --blocks blocks --pieces pieces > out 2> err; }
+fail() { echo "$1, with these rules:"; od -c rules; cat out err; exit 1; }
+
+# Writes three lines, each with $between after it, and then the last rule with $end after it.
+write_rules() { printf "# The site.$between* below 1${between}COAL around 2$between$1$end" > rules; }
+
+for ending in '\n' '\r\n' '\r'; do
+  for comment in '' ' \t' '#' ' # SST above 9'; do
+    for end in '' "$ending" "$comment"; do
+      # Besides plain lines, try a blank one after each, and a comment that has another ending.
+      for more in '' "$ending" '#\n' '#\r\n' '#\r'; do
+        between=$comment$ending$more
+
+        write_rules 'SH above 4 150'
+        reconcile && cmp -s expected out || fail 'the table is wrong'
+
+        if [ -z "$more" ]; then line=4; else line=7; fi
+        write_rules 'SH beside 4 150'
+        ! reconcile && grep -q "line $line: the place" err || fail "expected a fault on line $line"
+      done
+    done
+  done
+done
