@@ -9,7 +9,7 @@
 #define MAX_CODE 8
 #define MAX_WEIGHT 1000L
 #define MAX_MM 2147483647L
-#define BLANKS " \t\r"
+#define BLANKS " \t"
 
 enum place { ABOVE, BELOW, AROUND };
 
@@ -41,6 +41,15 @@ static int copy_code(char *to, const char *from) {
 
 static int compare_rules(const void *a, const void *b) {
   return strcmp(((const struct rule *)a)->code, ((const struct rule *)b)->code);
+}
+
+/* Ends the text at its first LF, CR LF or CR. Returns what follows, or NULL if there is none. */
+static char *cut_line(char *text) {
+  char *end = strpbrk(text, "\r\n"), *next;
+  if (!end) return NULL;
+  next = end + (end[0] == '\r' && end[1] == '\n' ? 2 : 1);
+  *end = '\0';
+  return next;
 }
 
 /* Cuts the next word off *rest. Returns NULL if there is none. */
@@ -86,13 +95,13 @@ static const char *parse_rule(char *line, struct rule *rule) {
 
 /* Fills in the table's rules, and cuts up the text as it goes. Sets *error if it can't. */
 static void parse_rules(char *text, lc_table *table, lc_error *error) {
-  size_t lines = 1, i;
+  size_t most_lines = 1, i;
   long number = 0;
   char *line, *next;
 
   if (strncmp(text, "\xef\xbb\xbf", 3) == 0) text += 3; /* a byte-order mark */
-  for (line = text; *line; line++) lines += *line == '\n';
-  table->rules = calloc(lines, sizeof *table->rules);
+  for (line = text; *line; line++) most_lines += *line == '\n' || *line == '\r';
+  table->rules = calloc(most_lines, sizeof *table->rules);
   if (!table->rules) {
     error->message = "out of memory";
     return;
@@ -100,8 +109,7 @@ static void parse_rules(char *text, lc_table *table, lc_error *error) {
 
   for (line = text; line; line = next) {
     number++;
-    next = strchr(line, '\n');
-    if (next) *next++ = '\0';
+    next = cut_line(line);
     line[strcspn(line, "#")] = '\0';
     if (line[strspn(line, BLANKS)] == '\0') continue;
 

@@ -8,6 +8,8 @@
  * PLACE is above, below or around: the side of a piece where its share of the loss goes.
  * WEIGHT, from 0 to 1000, is how readily the rock is lost.
  * MAX_MM, if it's there, is the most that one piece accounts for.
+ *
+ * A line ends in LF, CR LF or CR.
  */
 #ifndef LOSTCORE_H
 #define LOSTCORE_H
