@@ -141,6 +141,45 @@ test "a rock code can't forge a line of the report" with LostCore = PanicsOnOddC
   expect Log.lines.size == 2 and Log.lines[0].ends_with(`"SST?", "X\x0areconcile: corrected"`)
 }
 
+// Says whether the library's process is killed during this call, as when memory runs low.
+port Killer {
+  strikes() -> Bool
+}
+
+// Calls are counted from 0, which is the one that asks for the rules' first checksum.
+shared type StrikesOnce { at_call: Int, calls: Int = 0 }
+
+StrikesOnce is Killer {
+  fn strikes(edit self) -> Bool {
+    @calls += 1
+    @calls - 1 == @at_call
+  }
+}
+
+type Killable {}
+
+Killable is LostCore {
+  forward load
+
+  fn checksum(self, rules: Rules) -> u32 {
+    if Killer.strikes() { panic("the library was killed") }
+    rules.checksum()
+  }
+
+  fn place(self, rules: Rules, rocks: [Text], shortfall: Length) -> List<Millimetres> fails NoRule {
+    if Killer.strikes() { panic("the library was killed") }
+    rules.place(rocks, shortfall)
+  }
+}
+
+test "a crash just after the library has answered doesn't stop the batch"
+    with Killer = StrikesOnce { at_call: 2 }, LostCore = Killable {} {
+  sim.allow_panics(1)
+  expect reconcile("1,0,0\n2,0,1000\n3,0,2000\n", "1,0,800,SST\n2,0,900,SST\n") == 0
+  expect Log.lines
+    == ["reconcile: corrected 2 of 2 runs, with 300 mm of lost core and 0 mm of expansion"]
+}
+
 // What a geologist finds next in the boxes. A block's depth is a step from the one before.
 type Found = block(Step) | piece(ShortLength, Rock)
 type Step = Int where -10 <= it <= 60
