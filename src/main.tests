@@ -180,6 +180,29 @@ test "a crash just after the library has answered doesn't stop the batch"
     == ["reconcile: corrected 2 of 2 runs, with 300 mm of lost core and 0 mm of expansion"]
 }
 
+test "one crash costs at most one run, whichever call of the batch it comes in"
+    with Killer = StrikesOnce { at_call: each(1..=10) }, LostCore = Killable {} {
+  sim.allow_panics(1)
+  exit_code =
+    reconcile("1,0,1000\n2,0,2000\n3,0,3000\n4,0,4000\n", "1,0,800,SST\n2,0,800,SST\n3,0,800,SST\n")
+
+  expect Killer.calls <= 10  // So every call gets its turn.
+  reported = [1, 2, 3].filter(run => Log.lines.any(line => line.contains("run {run} (")))
+  expect reported.size <= 1 and exit_code == reported.size
+  expect Stdout.out
+    == header
+      + [1, 2, 3]
+        .map(run => {
+          if reported.has(run) {
+            "{run},uncorrected,{run},0,SST,800,,,,,library_failed\n"
+          } else {
+            "{run},piece,{run},0,SST,800,{run}000,{run}800,800,0,\n"
+              + "{run},lost,,,,,{run}800,{run + 1}000,200,,\n"
+          }
+        })
+        .join("")
+}
+
 // What a geologist finds next in the boxes. A block's depth is a step from the one before.
 type Found = block(Step) | piece(ShortLength, Rock)
 type Step = Int where -10 <= it <= 60
