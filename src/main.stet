@@ -85,8 +85,10 @@ fn main() -> u8 {
     return match e {
       Failure(failure) => io.report(2, "reconcile: {failure.message}")
       io.Error(error) => io.report(2, "reconcile: {error}")
-      RulesChanged(_) =>
-        io.report(2, "reconcile: stopped, as {options.rules} changed during the batch")
+      RulesChanged(_) => io.report(
+        2,
+        "reconcile: stopped, as {options.rules} changed during the batch or can't be loaded again",
+      )
     }
   }
 

@@ -203,6 +203,17 @@ test "one crash costs at most one run, whichever call of the batch it comes in"
         .join("")
 }
 
+test "rules that come back different after such a crash still stop the batch"
+    with Killer = StrikesOnce { at_call: 1 }, LostCore = Killable {} {
+  sim.allow_panics(1)
+  LostCore.checksum.answer_next(7)  // The first checksum, which the real rules don't have.
+  expect reconcile("1,0,0\n2,0,1000\n", "1,0,800,SST\n", "--out table") == 2
+  expect Killer.calls == 3 and not Fs.files.has("table")
+  expect Log.lines == [
+    "reconcile: stopped, as testdata/site.rules changed during the batch or can't be loaded again",
+  ]
+}
+
 // What a geologist finds next in the boxes. A block's depth is a step from the one before.
 type Found = block(Step) | piece(ShortLength, Rock)
 type Step = Int where -10 <= it <= 60

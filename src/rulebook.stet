@@ -69,7 +69,20 @@ fn Rulebook.ask(self, rocks: [Text], shortfall: Length) -> List<Millimetres> {
   tasks.isolated(() => @rules.place(rocks, shortfall))
 }
 
+// A crash during this very call says nothing about the rules, so the next process is asked too.
 fn Rulebook.current_checksum(self) -> u32 {
+  claim if succeeds {
+    any Rulebook.ask_checksum returned found { found == result }
+  }
+
+  claim if fails {
+    Rulebook.ask_checksum.calls.size == 2 and Rulebook.ask_checksum never returned _
+  }
+
+  @ask_checksum() catch tasks.StopReport(_) { @ask_checksum() }
+}
+
+fn Rulebook.ask_checksum(self) -> u32 {
   claim if succeeds {
     any LostCore.checksum returned found { found == result }
   }
