@@ -71,3 +71,14 @@ expect_stop_after 'rm rules'
 
 # A change that keeps the file's size and its bytes, and only swaps two of them.
 expect_stop_after 'printf "COAL around 1\n* below 6\n" > rules'
+
+# Rules that come through a pipe couldn't be loaded again, so they're refused at the start.
+mkfifo piped_rules
+timeout 60 sh -c 'cat rules > piped_rules' &
+writer=$!
+code=0
+timeout 30 "$PROGRAM" --rules piped_rules --blocks blocks --pieces pieces > out 2> err || code=$?
+kill "$writer" 2> /dev/null || true
+wait
+[ "$code" = 2 ] && [ ! -s out ] || fail "piped rules: expected exit code 2, but got $code"
+grep -q 'piped_rules: the rules must be in an ordinary file' err || fail "it didn't say why"
