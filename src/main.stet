@@ -49,6 +49,13 @@ fn run(options: Options) -> Totals {
     }
   }
 
+  // Unless the rules are missing, they're in an ordinary file, which can be read again.
+  claim before Rulebook.open(_) {
+    any io.stat(path) returned found {
+      path.display() == options.rules.path().display() and (found is none or found?.kind == :file)
+    }
+  }
+
   // It succeeds only if the batch did, and returns the batch's totals.
   claim if succeeds {
     batch.reconcile.calls.size == 1 and any batch.reconcile returned totals { totals == result }
