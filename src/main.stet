@@ -39,6 +39,14 @@ fn refuse_overwriting_input(options: Options) {
   }
 }
 
+// The rules are loaded again after each crash, and a pipe would be empty by then. If they're
+// missing, the library says so.
+fn refuse_unrepeatable_rules(rules: cli.File) {
+  if io.stat(rules.path()) is some(found) and found.kind != :file {
+    fail Failure { message: "{rules}: the rules must be in an ordinary file" }
+  }
+}
+
 fn run(options: Options) -> Totals {
   // The batch works through the hole that the two logs make.
   claim before batch.reconcile(given, _, _) {
@@ -62,6 +70,7 @@ fn run(options: Options) -> Totals {
   }
 
   refuse_overwriting_input(options)
+  refuse_unrepeatable_rules(options.rules)
   rulebook = Rulebook.open(grants.readable(options.rules.path())) catch e {
     fail Failure { message: "{options.rules}: {system.unquoted_line(e.message)}" }
   }

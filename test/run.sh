@@ -55,6 +55,13 @@ awk 'BEGIN { for (i = 0; i < 5000; i++) print "R" i, "above 1"; print "COAL arou
 expect_exit 0 many
 diff expected out
 
+ln -s rules link
+expect_exit 0 link
+diff expected out
+
+cat rules | expect_exit 2 /dev/stdin
+expect_text err 'the rules must be in an ordinary file'
+
 expect_exit 2 missing
 expect_text err 'missing: No such file or directory'
 
