@@ -1,6 +1,11 @@
 # Notes
 
 ## Open questions about the spec
+- **Should a run with far too much or too little core be reported?** The spec counts any difference
+  as lost core or expansion, so there's no limit. A length of 6200 typed for 620 squeezes its whole
+  run to a fifth, though the positions show that the piece overlaps the next. A last block at 135 m
+  for 13.5 m gives 122 m of lost core, and a log of pieces that's empty or cut short gives runs of
+  lost core. All of these exit with 0. A limit from the site would let them be reported.
 - **Which runs does a mistyped block spoil?** With blocks at 10, 13, 12 and 16 m, only the middle run
   goes backward. But correcting the other two could put a piece across the block at 12 or 13 m, and
   two pieces at one depth. So a run's blocks also count as out of order if another block's depth is
@@ -8,8 +13,14 @@
 - **Is a sound run out of order if it's shallower than an earlier one?** With blocks at 20, 30, 10
   and 20 m, as when boxes are misnumbered, only the middle run is refused. The other two cross no
   block and share no depth, so they're corrected, and the table's depths then go back up the hole.
+  But the same happens when two blocks in a row lose a digit: with 100, 103, 6, 9 and 112 m, a run is
+  placed at 6 to 9 m, and only its two neighbours are reported. Refusing it would refuse both cases.
 - **Are two blocks at the same depth out of order?** Taken as yes, since no piece fits between them.
-  The runs on either side are still corrected.
+  The runs on either side are still corrected. So with 10, 13, 13 and 19 m, where the second 13 should
+  be 16, the last run is placed 3 m too high. Refusing both neighbours would prevent that, but then a
+  block that's only logged twice would cost two sound runs.
+- **Should a log that isn't UTF-8 be read?** One `°` from Excel's plain CSV, even in a column that's
+  ignored, stops the command, and no line is named. Reading it would mean guessing its encoding.
 - **What becomes of a run on which the rules library crashes?** It's reported and left uncorrected,
   since a guess would look like the site's own answer.
 - **What's the top of the first run?** Blocks mark the ends of runs, and coring seldom starts at the
@@ -28,20 +39,21 @@
 ## Other rules
 - A piece belongs to the run in which its upper end lies. One that starts exactly at a block's
   position comes after that block.
-- Blocks at one position keep the order of their log, which is how to log a run with no core. Such a
-  run is all lost core.
+- A run with no pieces is all lost core.
 - Pieces before the first block or after the last are reported and left uncorrected.
 - Two pieces at one position, or any faulty row or rule, stop the command before it writes anything.
 - The library is asked only about runs that are short, so an odd rock code in any other does no harm.
 - If a short run has both an odd rock code and a rock with no rule, the first of them decides its
   problem. A code with a zero byte in it comes before either, and has no rule even if `*` has one.
 - When loss is shared out or pieces shrink, each running total is rounded down to a millimetre.
-- There's no limit on how much of a run may be lost or expanded. A tiny piece can shrink to 0 mm.
-- If the rules file is changed, replaced or removed during the batch and the library then crashes,
-  the command stops with 2, so that a hole never mixes two sets of rules.
+- A tiny piece can shrink to 0 mm.
+- If the rules file's contents change during the batch, or it's removed, and the library then
+  crashes, the command stops with 2, so that a hole never mixes two sets of rules. It stops too if
+  the library fails twice in a row to give the rules' checksum.
 - Depths, positions and lengths go up to 2,147,483,647 mm, the most that the library is sure to hold.
   A piece is at least 1 mm long.
-- Columns are found by name, others are ignored, and spaces around a cell are dropped.
+- Columns are found by name, and others are ignored, but no two may have the same name. Spaces around
+  an unquoted cell are dropped.
 - No option may be given twice, so a hole's pieces have to be in one log.
 - `--out` may not name an input. A rock code that a spreadsheet would run as a formula is written
   with a ' before it.

@@ -28,7 +28,9 @@ uncorrected, and with 2 if it couldn't finish.
 
 ## The input
 All lengths and depths are whole millimetres. `position_mm` is the distance from the start of a
-numbered box, along its rows, to a block or to a piece's upper end. Rows may be in any order.
+numbered box, along its rows, to a block or to a piece's upper end. Both logs are in UTF-8, and
+their rows may be in any order, with one exception. A run with no core has both its blocks at one
+position, and the upper one has to be logged first.
 
 - **Blocks** is a CSV file with `box`, `position_mm` and `depth_mm`. The first block marks where
   coring began, and each later one ends a run.
@@ -72,8 +74,9 @@ is given. They hold whatever the library answers, for a batch that runs to its e
 - The totals count every run once, and their lost core and expansion are the sums of the table's.
 - Once the table is complete, the exit code is 0 if nothing was left uncorrected, and 1 otherwise.
 
-It's also proved that a batch gives up just if the table can't be written, or if the rules' checksum
-has changed or can't be had. It exits with 2 then. It isn't proved that the program never panics.
+It's also proved that a batch gives up just if the table can't be written, if the rules' checksum has
+changed, or if two tries in a row to get that checksum fail. It exits with 2 then. It isn't proved
+that the program never panics.
 
 **Checked on every call of the library:** it never assigns more lost core than the run is short of.
 If it did, the run would be left uncorrected, as after a crash. The rules' checksum is then compared
@@ -84,6 +87,7 @@ with the first. It has 32 bits, so it notices an edit, but not a file that was c
 - That a good answer does come back from the library's process, and that after a crash the rules are
   loaded again. test/crash.sh and test/large.sh crash the real library.
 - Opening the right files and parsing their CSV, and writing the rows as CSV to the output.
+- That sound input is accepted, so that the batch begins at all.
 - That `--out` is saved whole or not at all, and can't name an input.
 - The words and numbers that are printed in the reports and the summary, and the `problem` names.
 
