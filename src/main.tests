@@ -68,6 +68,84 @@ test "pieces outside the blocks are reported" {
   ]
 }
 
+// The logs in example/.
+const example_blocks = "1,0,12000\n1,1350,13500\n2,620,15000\n"
+const example_pieces = "1,40,620,SST\n1,670,250,COAL\n1,930,420,GR\n1,1400,930,SH\n2,0,620,SST\n"
+
+test "a length with a digit too many flags its run" {
+  expect reconcile(example_blocks, example_pieces.replace("1,40,620,", "1,40,6200,")) == 1
+  expect Stdout.out == header + """
+    1,piece,1,40,SST,6200,12000,13353,1353,4847,high_recovery
+    1,piece,1,670,COAL,250,13353,13408,55,195,high_recovery
+    1,piece,1,930,GR,420,13408,13500,92,328,high_recovery
+    2,piece,1,1400,SH,930,13500,14400,900,30,
+    2,piece,2,0,SST,620,14400,15000,600,20,
+
+    """
+  expect Log.lines == [
+    "reconcile: flagged: run 1 (box 1, 12000 to 13500 mm): its pieces measure 6870 mm, so recovery is over 120%",
+    "reconcile: corrected 2 of 2 runs, with 0 mm of lost core and 5420 mm of expansion, and flagged 1 run",
+  ]
+}
+
+test "a last block with a digit too many flags its run" {
+  expect reconcile(example_blocks.replace("15000", "150000"), example_pieces) == 1
+  expect Stdout.out == header + """
+    1,piece,1,40,SST,620,12000,12620,620,0,
+    1,lost,,,,,12620,12740,120,,
+    1,piece,1,670,COAL,250,12740,12990,250,0,
+    1,lost,,,,,12990,13080,90,,
+    1,piece,1,930,GR,420,13080,13500,420,0,
+    2,piece,1,1400,SH,930,13500,14430,930,0,low_recovery
+    2,lost,,,,,14430,14580,150,,low_recovery
+    2,piece,2,0,SST,620,14580,15200,620,0,low_recovery
+    2,lost,,,,,15200,150000,134800,,low_recovery
+
+    """
+  expect Log.lines == [
+    "reconcile: flagged: run 2 (box 1, 13500 to 150000 mm): its pieces measure 1550 mm, so recovery is under 50%",
+    "reconcile: corrected 2 of 2 runs, with 135160 mm of lost core and 0 mm of expansion, and flagged 1 run",
+  ]
+}
+
+test "a log of pieces with only its header flags every run" {
+  expect reconcile(example_blocks, "") == 1
+  expect Stdout.out == header + """
+    1,lost,,,,,12000,13500,1500,,low_recovery
+    2,lost,,,,,13500,15000,1500,,low_recovery
+
+    """
+  expect Log.lines == [
+    "reconcile: flagged: run 1 (box 1, 12000 to 13500 mm): its pieces measure 0 mm, so recovery is under 50%",
+    "reconcile: flagged: run 2 (box 1, 13500 to 15000 mm): its pieces measure 0 mm, so recovery is under 50%",
+    "reconcile: corrected 2 of 2 runs, with 3000 mm of lost core and 0 mm of expansion, and flagged 2 runs",
+  ]
+}
+
+test "a run isn't flagged if it's exactly at a limit, or left uncorrected"
+    with LostCore = PanicsOnOddCodes {} {
+  sim.allow_panics(1)
+  blocks = "1,0,10000\n2,0,13000\n3,0,16000\n4,0,19000\n5,0,22000\n6,0,25000\n"
+  pieces = "1,10,1500,SST\n2,10,1499,SST\n3,10,3600,CLAY\n4,10,3601,CLAY\n5,10,300,SST?\n"
+  expect reconcile(blocks, pieces) == 1
+  expect Stdout.out == header + """
+    1,piece,1,10,SST,1500,10000,11500,1500,0,
+    1,lost,,,,,11500,13000,1500,,
+    2,piece,2,10,SST,1499,13000,14499,1499,0,low_recovery
+    2,lost,,,,,14499,16000,1501,,low_recovery
+    3,piece,3,10,CLAY,3600,16000,19000,3000,600,
+    4,piece,4,10,CLAY,3601,19000,22000,3000,601,high_recovery
+    5,uncorrected,5,10,SST?,300,,,,,library_failed
+
+    """
+  expect Log.lines == [
+    "reconcile: flagged: run 2 (box 2, 13000 to 16000 mm): its pieces measure 1499 mm, so recovery is under 50%",
+    "reconcile: flagged: run 4 (box 4, 19000 to 22000 mm): its pieces measure 3601 mm, so recovery is over 120%",
+    `reconcile: not corrected: run 5 (box 5, 22000 to 25000 mm): the rules library failed on the rock codes "SST?"`,
+    "reconcile: corrected 4 of 5 runs, with 3001 mm of lost core and 1201 mm of expansion, and flagged 2 runs",
+  ]
+}
+
 test "a faulty log stops the command before it writes anything" {
   expect reconcile("1,0,0\n1,900,1.5\n", "") == 2 and Stdout.out == ""
   expect Log.lines == ["reconcile: blocks: depth_mm: must be a whole number, on line 3"]
