@@ -306,6 +306,7 @@ data Printed {
   top_mm: Int?,
   bottom_mm: Int?,
   length_mm: Int?,
+  problem: Text?,
 }
 
 Printed is csv.Csv
@@ -339,11 +340,11 @@ test "the printed table keeps the spec's rules for any hole" (boxes: List<Found>
     if 1 <= runs[i] < depths.size { expect row.run == runs[i] } else { expect row.run is none }
   }
 
-  var is_all_corrected = rows.all(row => row.run is not none)
+  var is_clean = rows.all(row => row.run is not none)
   for number in 1..depths.size {
     run_rows = rows.filter(row => row.run == number)
     if Log.lines.any(line => line.contains("not corrected: run {number} (")) {
-      is_all_corrected = false
+      is_clean = false
       expect not every i in 1..depths.size { depths[i - 1] < depths[i] }
       expect run_rows.all(row => row.kind == "uncorrected" and row.top_mm is none)
       continue
@@ -359,9 +360,16 @@ test "the printed table keeps the spec's rules for any hole" (boxes: List<Found>
     }
 
     expect depths[number - 1] < reached and reached == depths[number]
+
+    // All its rows are flagged if it has far too little or too much core, and otherwise none is.
+    (length, recovered) =
+      (reached - depths[number - 1], run_rows.sum(row => row.measured_mm else 0))
+    is_within_limits = length <= 2 * recovered and 5 * recovered <= 6 * length
+    expect run_rows.all(row => (row.problem is none) == is_within_limits)
+    if not is_within_limits { is_clean = false }
   }
 
-  expect exit_code == if is_all_corrected { 0 } else { 1 }
+  expect exit_code == if is_clean { 0 } else { 1 }
 }
 
 // A real crash of the library would end the test. So this panics in its place, as the call would,
@@ -463,6 +471,8 @@ test "the made-up holes have every kind of case" {
   for words in [
     "library_failed",
     "no_rule",
+    "low_recovery",
+    "high_recovery",
     "no deeper",
     "would cross",
     "same depths",

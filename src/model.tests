@@ -24,32 +24,43 @@ pub data Boxes { blocks: List<BoxedBlock> = [], pieces: List<BoxedPiece> = [] }
 // `rows` is the table without its header.
 pub data Expected { rows: Text = "", log: List<Text> = [], exit_code: u8 = 0 }
 
-data Refusal { name: Str, reason: Text }
+data Fault { name: Str, reason: Text }
 
 pub fn expected(boxes: Boxes, has_default_rule: Bool) -> Expected {
-  var expected = Expected {}, corrected = 0, lost = 0, expansion = 0
+  var expected = Expected {}, corrected = 0, flagged = 0, lost = 0, expansion = 0
   runs = max(boxes.blocks.size - 1, 0)
   expected.add_strays(boxes.after_block(0), "before the first block")
   for number in 1..=runs {
     (top, bottom) = (boxes.blocks[number - 1], boxes.blocks[number])
     pieces = boxes.after_block(number)
-    shortfall = bottom.depth - top.depth - pieces.sum(piece => piece.length)
+    place = "run {number} (box {top.box}, {top.depth} to {bottom.depth} mm)"
+    measured = pieces.sum(piece => piece.length)
+    shortfall = bottom.depth - top.depth - measured
     refusal = boxes.disorder(number)
       else if shortfall > 0 { library_refusal(pieces, has_default_rule) } else { none }
 
     if refusal is some(why) {
-      place = "box {top.box}, {top.depth} to {bottom.depth} mm"
-      expected.add_uncorrected("{number}", pieces, why.name, "run {number} ({place}): {why.reason}")
+      expected.add_uncorrected("{number}", pieces, why.name, "{place}: {why.reason}")
       continue
     }
 
     corrected += 1
+    var alone = Expected {}
     if shortfall > 0 {
       lost += shortfall
-      expected.add_short_run(number, top.depth, bottom.depth, pieces)
+      alone.add_short_run(number, top.depth, bottom.depth, pieces)
     } else {
       expansion -= shortfall
-      expected.add_full_run(number, top.depth, bottom.depth, pieces)
+      alone.add_full_run(number, top.depth, bottom.depth, pieces)
+    }
+
+    // A flag changes nothing in a row but its last cell.
+    flag = recovery_flag(measured, bottom.depth - top.depth)
+    for row in alone.rows.lines() { expected.rows += "{row}{flag?.name else ""}\n" }
+    if flag is some(why) {
+      flagged += 1
+      expected.log.push("reconcile: flagged: {place}: {why.reason}")
+      expected.exit_code = 1
     }
   }
 
@@ -57,7 +68,11 @@ pub fn expected(boxes: Boxes, has_default_rule: Bool) -> Expected {
     expected.add_strays(boxes.after_block(boxes.blocks.size), "after the last block")
   }
 
-  amounts = "{lost} mm of lost core and {expansion} mm of expansion"
+  var amounts = "{lost} mm of lost core and {expansion} mm of expansion"
+  if flagged > 0 {
+    amounts += ", and flagged {flagged.with_noun("run", "runs")}"
+  }
+
   expected.log.push("reconcile: corrected {corrected} of {runs} runs, with {amounts}")
   expected
 }
@@ -67,7 +82,7 @@ fn Boxes.after_block(self, number: Int) -> List<BoxedPiece> {
   @pieces.filter(piece => piece.blocks_before == number)
 }
 
-fn Boxes.disorder(self, number: Int) -> Refusal? {
+fn Boxes.disorder(self, number: Int) -> Fault? {
   depths = @blocks.map(block => block.depth)
   (top, bottom) = (depths[number - 1], depths[number])
   var same_runs = 0
@@ -85,23 +100,35 @@ fn Boxes.disorder(self, number: Int) -> Refusal? {
     return none
   }
 
-  Refusal { name: "blocks_out_of_order", reason: "blocks out of order: {reason}" }
+  Fault { name: "blocks_out_of_order", reason: "blocks out of order: {reason}" }
+}
+
+fn recovery_flag(measured: Int, length: Int) -> Fault? {
+  percent = F64(100 * measured) / F64(length)
+  words = "its pieces measure {measured} mm, so recovery is"
+  if percent < 50.0 {
+    Fault { name: "low_recovery", reason: "{words} under 50%" }
+  } else if percent > 120.0 {
+    Fault { name: "high_recovery", reason: "{words} over 120%" }
+  } else {
+    none
+  }
 }
 
 // The library stops at the first piece that it can't look up.
-fn library_refusal(pieces: [BoxedPiece], has_default_rule: Bool) -> Refusal? {
+fn library_refusal(pieces: [BoxedPiece], has_default_rule: Bool) -> Fault? {
   var codes = List<Text>()
   for piece in pieces { codes.push_unique("\"{piece.rock.code}\"") }
 
   for piece in pieces {
     if piece.rock.is_odd {
       reason = "the rules library failed on the rock codes {codes.join(", ")}"
-      return Refusal { name: "library_failed", reason }
+      return Fault { name: "library_failed", reason }
     }
 
     if not piece.rock.is_listed and not has_default_rule {
       reason = "there's no rule for the rock code \"{piece.rock.code}\""
-      return Refusal { name: "no_rule", reason }
+      return Fault { name: "no_rule", reason }
     }
   }
 
