@@ -1,11 +1,6 @@
 # Notes
 
 ## Open questions about the spec
-- **Should a run with far too much or too little core be reported?** The spec counts any difference
-  as lost core or expansion, so there's no limit. A length of 6200 typed for 620 squeezes its whole
-  run to a fifth, though the positions show that the piece overlaps the next. A last block at 135 m
-  for 13.5 m gives 122 m of lost core, and a log of pieces that's empty or cut short gives runs of
-  lost core. All of these exit with 0. A limit from the site would let them be reported.
 - **Which runs does a mistyped block spoil?** With blocks at 10, 13, 12 and 16 m, only the middle run
   goes backward. But correcting the other two could put a piece across the block at 12 or 13 m, and
   two pieces at one depth. So a run's blocks also count as out of order if another block's depth is
@@ -35,11 +30,15 @@
 6. A crash of the rules library costs only the run that it crashed on. The batch goes on, with the
    same rules.
 7. Every measured piece is in the output exactly once, corrected or not.
+8. A corrected run is flagged just when its recovery is outside the limits, and the limits never
+   change a depth.
+9. The command exits with 0 only if nothing was left uncorrected or flagged.
 
 ## Other rules
 - A piece belongs to the run in which its upper end lies. One that starts exactly at a block's
   position comes after that block.
-- A run with no pieces is all lost core.
+- A run with no pieces is all lost core, and its recovery is 0%.
+- The summary counts a flagged run as corrected too, and mentions flags only if there are any.
 - Pieces before the first block or after the last are reported and left uncorrected.
 - Two pieces at one position, or any faulty row or rule, stop the command before it writes anything.
 - The library is asked only about runs that are short, so an odd rock code in any other does no harm.

@@ -23,8 +23,14 @@ A piece that can't be corrected has the kind `uncorrected`, no depths, and a `pr
 `blocks_out_of_order`, `library_failed`, `no_rule` or `outside_blocks`. Standard error has a line for
 each such run, and a summary. These begin with `reconcile:`, and a crash's trace doesn't.
 
-It exits with 0 if everything was corrected, with 1 if the table is complete but something was left
-uncorrected, and with 2 if it couldn't finish.
+A run's recovery is the sum of its pieces' measured lengths, as a percentage of its block-to-block
+length, with no rounding. A corrected run is flagged if that's under 50 or over 120, since a number
+may be mistyped. It keeps its depths, each of its rows has `low_recovery` or `high_recovery` as its
+`problem`, and it gets a line on standard error. **A slip that leaves recovery within the limits
+isn't noticed.**
+
+It exits with 0 if everything was corrected and nothing flagged, with 1 if the table is complete but
+something was left uncorrected or flagged, and with 2 if it couldn't finish.
 
 ## The input
 All lengths and depths are whole millimetres. `position_mm` is the distance from the start of a

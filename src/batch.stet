@@ -1,29 +1,41 @@
-// Works through a whole hole, a run at a time, and reports whatever it leaves uncorrected.
+// Works through a whole hole, a run at a time, and reports whatever it flags or leaves uncorrected.
 import io
 import system
-import ./correction { Problem }
+import ./correction { Outcome, Problem }
 import ./depth_table { Encoder, Row, are_run_rows, are_stray_rows }
 import ./hole { Hole, Piece, Run }
+import ./recovery { Flag, Limits, is_over, is_under }
 import ./rulebook { Rulebook }
 
 // Lost core and expansion are counted only in the runs that were corrected.
 pub data Totals {
   corrected_runs: Int = 0,
+  flagged_runs: Int = 0,  // These are among the corrected ones.
   uncorrected_runs: Int = 0,
   stray_pieces: Int = 0,
   lost_mm: Int = 0,
   expansion_mm: Int = 0,
 }
 
-pub fn Totals.is_all_corrected(self) -> Bool { @uncorrected_runs == 0 and @stray_pieces == 0 }
+pub fn Totals.is_clean(self) -> Bool {
+  @flagged_runs == 0 and @uncorrected_runs == 0 and @stray_pieces == 0
+}
 
 pub fn Totals.summary(self) -> LogLine {
   runs = @corrected_runs + @uncorrected_runs
-  "corrected {@corrected_runs} of {runs} runs, with {@lost_mm} mm of lost core and {@expansion_mm} mm of expansion"
+  amounts: LogLine = "{@lost_mm} mm of lost core and {@expansion_mm} mm of expansion"
+  corrected: LogLine = "corrected {@corrected_runs} of {runs} runs, with {amounts}"
+  if @flagged_runs == 0 { return corrected }
+  "{corrected}, and flagged {system.unquoted_line(@flagged_runs.with_noun("run", "runs"))}"
 }
 
 // Passes the depth table to `add`, a run at a time.
-pub fn reconcile(hole: Hole, rulebook: Rulebook, add: fn([u8]) fails io.Error) -> Totals {
+pub fn reconcile(
+  hole: Hole,
+  rulebook: Rulebook,
+  limits: Limits,
+  add: fn([u8]) fails io.Error,
+) -> Totals {
   // The table has the pieces before the blocks, each run in turn, and the pieces after the blocks.
   claim if succeeds { write.calls.size == hole.runs.size + 2 }
   claim before write(_, rows, _) { is_part(rows, hole, write.calls.size) }
@@ -40,6 +52,14 @@ pub fn reconcile(hole: Hole, rulebook: Rulebook, add: fn([u8]) fails io.Error) -
     report_strays(hole.before_blocks, _) called and report_strays(hole.after_blocks, _) called
   }
 
+  // Every run is judged by these limits, and one that's outside them never passes unnoticed.
+  claim before reconcile_run(_, _, given, _) { given == limits }
+  claim if succeeds and result.flagged_runs == 0 and result.uncorrected_runs == 0 {
+    every run in hole.runs {
+      not is_under(run, limits.min) and not is_over(run, limits.max)
+    }
+  }
+
   // It stops early just if the table can't be written, or the rules are no longer the same.
   claim fails == (write failed _ or Rulebook.advise failed _)
 
@@ -47,6 +67,7 @@ pub fn reconcile(hole: Hole, rulebook: Rulebook, add: fn([u8]) fails io.Error) -
   claim if succeeds {
     result.corrected_runs + result.uncorrected_runs == hole.runs.size
       and result.uncorrected_runs == report_run.calls.size
+      and result.flagged_runs == report_flag.calls.size
       and result.stray_pieces == hole.before_blocks.size + hole.after_blocks.size
   }
 
@@ -63,7 +84,7 @@ pub fn reconcile(hole: Hole, rulebook: Rulebook, add: fn([u8]) fails io.Error) -
     invariant write.calls.size == at + 1
     invariant totals.has_sums_so_far()
 
-    write(edit encoder, reconcile_run(run, rulebook, edit totals), add)
+    write(edit encoder, reconcile_run(run, rulebook, limits, edit totals), add)
   }
 
   report_strays(hole.after_blocks, "after the last block")
@@ -71,11 +92,12 @@ pub fn reconcile(hole: Hole, rulebook: Rulebook, add: fn([u8]) fails io.Error) -
   totals
 }
 
-// Corrects or reports one run, adds it to the totals, and returns its rows.
-fn reconcile_run(run: Run, rulebook: Rulebook, edit totals: Totals) -> List<Row> {
-  // The rows show this run's own outcome.
+// Corrects, flags or reports one run, adds it to the totals, and returns its rows.
+fn reconcile_run(run: Run, rulebook: Rulebook, limits: Limits, edit totals: Totals) -> List<Row> {
+  // The rows show this run's own outcome, which the limits have no part in, and its own flag.
   claim if succeeds {
-    last correction.correct(run, _) returned outcome and are_run_rows(result, run, outcome)
+    last correction.correct(run, _) returned outcome
+      and are_run_rows(result, run, outcome, flag_due(run, outcome, limits))
   }
 
   // The run is reported once if it's left uncorrected, and only for the problem that it had.
@@ -94,16 +116,30 @@ fn reconcile_run(run: Run, rulebook: Rulebook, edit totals: Totals) -> List<Row>
       and outcome == :uncorrected(problem)
   }
 
-  // It's counted as uncorrected just if it was reported.
+  // It's reported as flagged once if it has a flag, and otherwise never.
+  claim if succeeds {
+    last correction.correct(run, _) returned outcome
+      and report_flag.calls.size == if flag_due(run, outcome, limits) is none { 0 } else { 1 }
+  }
+
+  claim before report_flag(reported, flag, _) {
+    reported == run
+      and last correction.correct(run, _) returned outcome
+      and flag_due(run, outcome, limits) == flag
+  }
+
+  // It's counted as uncorrected or flagged just if it was reported so.
   claim if succeeds {
     totals.corrected_runs == old totals.corrected_runs + 1 - report_run.calls.size
       and totals.uncorrected_runs == old totals.uncorrected_runs + report_run.calls.size
+      and totals.flagged_runs == old totals.flagged_runs + report_flag.calls.size
       and totals.lost_mm == old totals.lost_mm + lost_in(result)
       and totals.expansion_mm == old totals.expansion_mm + expansion_in(result)
   }
 
   outcome = correction.correct(run, rulebook)
-  rows = depth_table.run_rows(run, outcome)
+  flag = if outcome is :corrected(_) { limits.flag(run) } else { none }
+  rows = depth_table.run_rows(run, outcome, flag)
   match outcome {
     :corrected(_) => totals.count_corrected(rows)
     :uncorrected(problem) => {
@@ -112,7 +148,19 @@ fn reconcile_run(run: Run, rulebook: Rulebook, edit totals: Totals) -> List<Row>
     }
   }
 
+  if flag is some(found) {
+    totals.flagged_runs += 1
+    report_flag(run, found, limits)
+  }
+
   rows
+}
+
+// A run is flagged just if it's corrected, and its recovery is outside the limits.
+spec fn flag_due(run: Run, outcome: Outcome, limits: Limits) -> Flag? {
+  if outcome is :uncorrected(_) { return none }
+  if is_under(run, limits.min) { return :low_recovery }
+  if is_over(run, limits.max) { :high_recovery } else { none }
 }
 
 // Whether these are the right rows for this part of the table, counting from 0.
@@ -120,7 +168,7 @@ spec fn is_part(rows: [Row], hole: Hole, part: Int) -> Bool {
   if part == 0 {
     are_stray_rows(rows, hole.before_blocks)
   } else if part <= hole.runs.size {
-    last reconcile_run(run, _, _) returned made and run == hole.runs[part - 1] and made == rows
+    last reconcile_run(run, _, _, _) returned made and run == hole.runs[part - 1] and made == rows
   } else {
     are_stray_rows(rows, hole.after_blocks)
   }
@@ -167,8 +215,23 @@ fn report_strays(pieces: [Piece], place: LogLine) {
 fn report_run(run: Run, problem: Problem) {
   claim Log.line.calls.size == 1
 
-  place: LogLine = "box {run.top.box}, {run.top.depth_mm} to {run.bottom.depth_mm} mm"
-  Log.line("reconcile: not corrected: run {run.number} ({place}): {explain(run, problem)}")
+  Log.line("reconcile: not corrected: {describe(run)}: {explain(run, problem)}")
+}
+
+fn report_flag(run: Run, flag: Flag, limits: Limits) {
+  claim Log.line.calls.size == 1
+
+  measured: LogLine = "its pieces measure {run.measured_mm()} mm"
+  beyond: LogLine = match flag {
+    :low_recovery => "under {limits.min}%"
+    :high_recovery => "over {limits.max}%"
+  }
+
+  Log.line("reconcile: flagged: {describe(run)}: {measured}, so recovery is {beyond}")
+}
+
+fn describe(run: Run) -> LogLine {
+  "run {run.number} (box {run.top.box}, {run.top.depth_mm} to {run.bottom.depth_mm} mm)"
 }
 
 fn explain(run: Run, problem: Problem) -> LogLine {

@@ -3,6 +3,7 @@ import csv
 import ./correction { Outcome, Problem }
 import ./hole { Piece, Run }
 import ./placement { Placed, Placement, Span }
+import ./recovery { Flag }
 
 pub type Kind = piece | lost | uncorrected
 
@@ -23,12 +24,13 @@ pub data Row {
 
 Row is csv.Csv
 
-pub fn run_rows(run: Run, outcome: Outcome) -> List<Row> {
+// Only a corrected run shows its flag.
+pub fn run_rows(run: Run, outcome: Outcome, flag: Flag?) -> List<Row> {
   proved require if outcome is :corrected(placement) { placement.pieces.size == run.pieces.size }
-  claim are_run_rows(result, run, outcome)
+  claim are_run_rows(result, run, outcome, flag)
 
   match outcome {
-    :corrected(placement) => corrected_rows(run, placement)
+    :corrected(placement) => corrected_rows(run, placement, flag)
     :uncorrected(problem) => uncorrected_rows(run.number, run.pieces, problem_name(problem))
   }
 }
@@ -40,11 +42,12 @@ pub fn stray_rows(pieces: [Piece]) -> List<Row> {
 }
 
 // Each piece has one row, in order, with its own measurements and any depths that it was given.
-pub spec fn are_run_rows(rows: [Row], run: Run, outcome: Outcome) -> Bool {
+pub spec fn are_run_rows(rows: [Row], run: Run, outcome: Outcome, flag: Flag?) -> Bool {
   shown(rows) == logged(run.pieces)
     and (every row in rows { row.run == run.number })
     and match outcome {
-      :corrected(placement) => fills(rows, placement.span) and has_depths(rows, placement)
+      :corrected(placement) =>
+        fills(rows, placement.span) and has_depths(rows, placement) and have_flag(rows, flag)
       :uncorrected(problem) => are_uncorrected(rows, problem_name(problem))
     }
 }
@@ -101,11 +104,20 @@ pub spec fn has_depths(rows: [Row], placement: Placement) -> Bool {
 
 spec fn is_placed_at(row: Row, placed: Placed) -> Bool {
   row.kind == :piece
-    and row.problem is none
     and row.top_mm == placed.top
     and row.bottom_mm == placed.bottom
     and row.measured_mm is some(measured)
     and row.expansion_mm == measured - (placed.bottom - placed.top)
+}
+
+pub spec fn have_flag(rows: [Row], flag: Flag?) -> Bool {
+  every row in rows {
+    match flag {
+      none => row.problem is none
+      some(:low_recovery) => row.problem == "low_recovery"
+      some(:high_recovery) => row.problem == "high_recovery"
+    }
+  }
 }
 
 pub spec fn are_uncorrected(rows: [Row], problem: Str) -> Bool {
@@ -119,13 +131,15 @@ pub spec fn are_uncorrected(rows: [Row], problem: Str) -> Bool {
   }
 }
 
-fn corrected_rows(run: Run, placement: Placement) -> List<Row> {
+fn corrected_rows(run: Run, placement: Placement, flag: Flag?) -> List<Row> {
   require placement.pieces.size == run.pieces.size
   claim shown(result) == logged(run.pieces)
   claim every row in result { row.run == run.number }
   claim fills(result, placement.span)
   claim has_depths(result, placement)
+  claim have_flag(result, flag)
 
+  problem: Text? = flag?.name
   var rows = List<Row>()
   for at, placed in placement.pieces {
     invariant rows.sum(row => row.length_mm else 0)
@@ -139,7 +153,7 @@ fn corrected_rows(run: Run, placement: Placement) -> List<Row> {
     invariant every i, row in piece_rows(rows) { is_placed_at(row, placement.pieces[i]) }
 
     if placed.lost_above > 0 {
-      rows.push(lost_row(run.number, placed.lost_above, placed.top))
+      rows.push(lost_row(run.number, placed.lost_above, placed.top, problem))
     }
 
     piece = run.pieces[at]
@@ -149,18 +163,19 @@ fn corrected_rows(run: Run, placement: Placement) -> List<Row> {
       bottom_mm: placed.bottom,
       length_mm: placed.length(),
       expansion_mm: piece.length_mm - placed.length(),
+      problem,
     })
   }
 
   if placement.lost_below > 0 {
-    rows.push(lost_row(run.number, placement.lost_below, placement.span.bottom))
+    rows.push(lost_row(run.number, placement.lost_below, placement.span.bottom, problem))
   }
 
   rows
 }
 
-fn lost_row(run: Int, length: Int, bottom: Int) -> Row {
-  Row { run, kind: :lost, top_mm: bottom - length, bottom_mm: bottom, length_mm: length }
+fn lost_row(run: Int, length: Int, bottom: Int, problem: Text?) -> Row {
+  Row { run, kind: :lost, top_mm: bottom - length, bottom_mm: bottom, length_mm: length, problem }
 }
 
 fn uncorrected_rows(run: Int?, pieces: [Piece], problem: Str) -> List<Row> {

@@ -14,13 +14,13 @@ fn lines(rows: [Row]) -> List<Text> {
   encoder.encode(rows).lines().map(line => "{line}")
 }
 
-fn run_lines(outcome: Outcome) -> List<Text> {
+fn run_lines(outcome: Outcome, flag: Flag? = none) -> List<Text> {
   top = Block { box: 4, position_mm: 0, depth_mm: span.top }
   bottom = Block { box: 4, position_mm: 800, depth_mm: span.bottom }
 
   // Six empty runs come first.
   hole = Hole.new(List.filled(7, top) + [bottom], pieces)
-  lines(run_rows(hole.runs[6], outcome))
+  lines(run_rows(hole.runs[6], outcome, flag))
 }
 
 test "the header comes once" {
@@ -37,6 +37,12 @@ test "lost core has rows of its own" {
     "7,piece,4,310,COAL,450,10350,10800,450,0,",
     "7,lost,,,,,10800,11000,200,,",
   ]
+}
+
+test "every row of a flagged run has the flag, and the depths that it would have had" {
+  outcome = Outcome.corrected(Placement.stack(span, [300, 450], [20, 50]))
+  flag = each(Flag.all)
+  expect run_lines(outcome, flag) == run_lines(outcome).map(line => "{line}{flag.name}")
 }
 
 test "what a piece loses in shrinking is its expansion" {

@@ -29,6 +29,8 @@ pub type Run {
     span.top == @top.depth_mm and span.bottom == @bottom.depth_mm
   }
 
+pub fn Run.measured_mm(self) -> Int { @pieces.sum(piece => piece.length_mm) }
+
 // Pieces before the first block or after the last belong to no run.
 pub type Hole {
   pub readonly before_blocks: List<Piece>,

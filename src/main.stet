@@ -1,7 +1,7 @@
 // reconcile --rules FILE --blocks FILE --pieces FILE [--out FILE]
 //
-// Exits with 0 if everything was corrected, with 1 if the table is complete but some of the hole is
-// uncorrected, and with 2 if there's no complete table.
+// Exits with 0 if everything was corrected and nothing flagged, with 1 if the table is complete but
+// some of the hole is uncorrected or flagged, and with 2 if there's no complete table.
 import cli
 import grants
 import io
@@ -9,6 +9,7 @@ import system
 import ./batch { Totals }
 import ./hole { Hole }
 import ./logs
+import ./recovery { Limits }
 import ./rulebook { Rulebook, RulesChanged }
 
 // Corrects the depths of a hole's core pieces, so that each run fits between its depth blocks.
@@ -49,7 +50,7 @@ fn refuse_unrepeatable_rules(rules: cli.File) {
 
 fn run(options: Options) -> Totals {
   // The batch works through the hole that the two logs make.
-  claim before batch.reconcile(given, _, _) {
+  claim before batch.reconcile(given, _, _, _) {
     any Hole.new(blocks, pieces) returned made {
       made == given
         and (any logs.read_blocks returned read { read == blocks })
@@ -78,20 +79,22 @@ fn run(options: Options) -> Totals {
   blocks = read_log(options.blocks, logs.read_blocks)
   pieces = read_log(options.pieces, logs.read_pieces)
   whole_hole = Hole.new(blocks, pieces)
+  limits = Limits { min: 50, max: 120 }
 
   var totals = Totals {}
   io.save_or_print(options.out?.path(), add => {
-    totals = batch.reconcile(whole_hole, rulebook, add)
+    totals = batch.reconcile(whole_hole, rulebook, limits, add)
   })
 
   totals
 }
 
 fn main() -> u8 {
-  // Given a valid command line, it exits with 0 just if nothing was left uncorrected.
+  // Given a valid command line, it exits with 0 just if nothing was left uncorrected or flagged.
   claim cli.read<Options> failed _ or run called
   claim every run returned totals {
-    result == if totals.uncorrected_runs == 0 and totals.stray_pieces == 0 { 0 } else { 1 }
+    faults = [totals.uncorrected_runs, totals.stray_pieces, totals.flagged_runs]
+    result == if faults == [0, 0, 0] { 0 } else { 1 }
   }
 
   claim if run failed _ { result == 2 }
@@ -108,5 +111,5 @@ fn main() -> u8 {
     }
   }
 
-  io.report(if totals.is_all_corrected() { 0 } else { 1 }, "reconcile: {totals.summary()}")
+  io.report(if totals.is_clean() { 0 } else { 1 }, "reconcile: {totals.summary()}")
 }

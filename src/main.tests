@@ -165,8 +165,8 @@ test "no option may be given twice" {
 }
 
 test "--out saves the table" {
-  expect reconcile("1,0,0\n1,0,70\n", "", "--out table") == 0 and Stdout.out == ""
-  expect io.read_text("table") == header + "1,lost,,,,,0,70,70,,\n"
+  expect reconcile("1,0,0\n1,70,70\n", "1,0,70,GR\n", "--out table") == 0 and Stdout.out == ""
+  expect io.read_text("table") == header + "1,piece,1,0,GR,70,0,70,70,0,\n"
 }
 
 test "--out can't be an input" {
@@ -182,8 +182,9 @@ test "--out has the old table or the whole new one, whatever the disk does" {
   })
 
   saved = Fs.files["table"].utf8_lossy()
-  is_whole = saved == header + "1,lost,,,,,0,70,70,,\n2,lost,,,,,70,90,20,,\n"
-  expect (exit_code == 0 and is_whole)
+  is_whole =
+    saved == header + "1,lost,,,,,0,70,70,,low_recovery\n2,lost,,,,,70,90,20,,low_recovery\n"
+  expect (exit_code == 1 and is_whole)
     or (exit_code == 2 and (is_whole or saved == "the last table"))
 }
 

@@ -49,15 +49,20 @@ awk -F, '
     for (run in measured) {
       if (measured[run] < 3000) lost += 3000 - measured[run]
       else expansion += measured[run] - 3000
+      if (measured[run] < 1500 || measured[run] > 3600) flagged++
     }
     printf "reconcile: corrected 19800 of 20000 runs, "
-    printf "with %d mm of lost core and %d mm of expansion\n", lost, expansion
+    printf "with %d mm of lost core and %d mm of expansion, ", lost, expansion
+    printf "and flagged %d runs\n", flagged
   }
 ' pieces > summary
 tail -n 1 err | diff summary -
 
 # The crashes changed no other run: each has the rows that it gets in a batch with no crash.
 sed 's/SST?/SST/' pieces > mended
-"$PROGRAM" --rules rules --blocks blocks --pieces mended --out calm_table 2> calm_err
+code=0
+"$PROGRAM" --rules rules --blocks blocks --pieces mended --out calm_table 2> calm_err || code=$?
+[ "$code" = 1 ] || { echo "expected exit code 1 for its flags, but got $code"; exit 1; }
+grep -q 'corrected 20000 of 20000 runs' calm_err
 awk -F, 'NR > 1 && $1 % 100 != 0' calm_table > calm_rows
 awk -F, 'NR > 1 && $1 % 100 != 0' table | cmp calm_rows -

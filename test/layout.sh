@@ -2,18 +2,18 @@
 # A rules file means what an editor shows, however its lines end and wherever its comments are.
 set -eu
 
-printf 'box,position_mm,depth_mm\n1,0,0\n2,0,1000\n' > blocks
-printf 'box,position_mm,length_mm,rock\n1,0,100,SST\n1,100,100,COAL\n1,200,100,SH\n' > pieces
+printf 'box,position_mm,depth_mm\n1,0,0\n2,0,2500\n' > blocks
+printf 'box,position_mm,length_mm,rock\n1,0,600,SST\n1,600,600,COAL\n1,1200,600,SH\n' > pieces
 
 # Each word of each rule shows in this table.
 cat > expected <<'END'
 run,kind,box,position_mm,rock,measured_mm,top_mm,bottom_mm,length_mm,expansion_mm,problem
-1,piece,1,0,SST,100,0,100,100,0,
-1,lost,,,,,100,300,200,,
-1,piece,1,100,COAL,100,300,400,100,0,
-1,lost,,,,,400,650,250,,
-1,piece,1,200,SH,100,650,750,100,0,
-1,lost,,,,,750,1000,250,,
+1,piece,1,0,SST,600,0,600,600,0,
+1,lost,,,,,600,800,200,,
+1,piece,1,600,COAL,600,800,1400,600,0,
+1,lost,,,,,1400,1650,250,,
+1,piece,1,1200,SH,600,1650,2250,600,0,
+1,lost,,,,,2250,2500,250,,
 END
 
 reconcile() { "$PROGRAM" --rules rules --blocks blocks --pieces pieces > out 2> err; }
