@@ -24,10 +24,13 @@ A piece that can't be corrected has the kind `uncorrected`, no depths, and a `pr
 each such run, and a summary. These begin with `reconcile:`, and a crash's trace doesn't.
 
 A run's recovery is the sum of its pieces' measured lengths, as a percentage of its block-to-block
-length, with no rounding. A corrected run is flagged if that's under 50 or over 120, since a number
-may be mistyped. It keeps its depths, each of its rows has `low_recovery` or `high_recovery` as its
-`problem`, and it gets a line on standard error. **A slip that leaves recovery within the limits
-isn't noticed.**
+length, with no rounding. A corrected run is flagged if that's outside the limits, since a number may
+be mistyped. One that's exactly at a limit isn't. A flagged run keeps its depths, each of its rows has
+`low_recovery` or `high_recovery` as its `problem`, and it gets a line on standard error. **A slip
+that leaves recovery within the limits isn't noticed.**
+
+- `--min-recovery P` takes a whole number from 0 to 100, and is 50 if it's left out.
+- `--max-recovery P` takes one from 100 to 10000, and is 120 if it's left out.
 
 It exits with 0 if everything was corrected and nothing flagged, with 1 if the table is complete but
 something was left uncorrected or flagged, and with 2 if it couldn't finish.

@@ -1,4 +1,5 @@
-// reconcile --rules FILE --blocks FILE --pieces FILE [--out FILE]
+// reconcile --rules FILE --blocks FILE --pieces FILE [--out FILE] [--min-recovery P]
+//   [--max-recovery P]
 //
 // Exits with 0 if everything was corrected and nothing flagged, with 1 if the table is complete but
 // some of the hole is uncorrected or flagged, and with 2 if there's no complete table.
@@ -9,18 +10,22 @@ import system
 import ./batch { Totals }
 import ./hole { Hole }
 import ./logs
-import ./recovery { Limits }
+import ./recovery { Limits, MaxPercent, MinPercent }
 import ./rulebook { Rulebook, RulesChanged }
 
 // Corrects the depths of a hole's core pieces, so that each run fits between its depth blocks.
 data Options {
-  rules: cli.File,   // the lost-core rules for each rock type
-  blocks: cli.File,  // a CSV log of the blocks: box, position_mm, depth_mm
-  pieces: cli.File,  // a CSV log of the pieces: box, position_mm, length_mm, rock
-  out: cli.File?,    // save the depth table here, and don't print it
+  rules: cli.File,                 // the lost-core rules for each rock type
+  blocks: cli.File,                // a CSV log of the blocks: box, position_mm, depth_mm
+  pieces: cli.File,                // a CSV log of the pieces: box, position_mm, length_mm, rock
+  out: cli.File?,                  // save the depth table here, and don't print it
+  min_recovery: MinPercent = 50,   // flag a run whose pieces measure under P% of its length
+  max_recovery: MaxPercent = 120,  // flag a run whose pieces measure over P% of its length
 }
 
-Options is cli.Cli
+Options is cli.Cli {
+  min_recovery as "--min-recovery P", max_recovery as "--max-recovery P"
+}
 
 type Failure { message: LogLine }
 
@@ -58,6 +63,11 @@ fn run(options: Options) -> Totals {
     }
   }
 
+  // It flags runs by the limits that were asked for.
+  claim before batch.reconcile(_, _, given, _) {
+    given.min == options.min_recovery and given.max == options.max_recovery
+  }
+
   // Unless the rules are missing, they're in an ordinary file, which can be read again.
   claim before Rulebook.open(_) {
     any io.stat(path) returned found {
@@ -79,7 +89,7 @@ fn run(options: Options) -> Totals {
   blocks = read_log(options.blocks, logs.read_blocks)
   pieces = read_log(options.pieces, logs.read_pieces)
   whole_hole = Hole.new(blocks, pieces)
-  limits = Limits { min: 50, max: 120 }
+  limits = Limits { min: options.min_recovery, max: options.max_recovery }
 
   var totals = Totals {}
   io.save_or_print(options.out?.path(), add => {

@@ -146,6 +146,35 @@ test "a run isn't flagged if it's exactly at a limit, or left uncorrected"
   ]
 }
 
+test "wider limits pass those slips, with the same depths" {
+  blocks = example_blocks.replace("15000", "150000")
+  pieces = example_pieces.replace("1,40,620,", "1,40,6200,")
+  expect reconcile(blocks, pieces, "--min-recovery 0 --max-recovery 458") == 0
+  expect Stdout.out == header + """
+    1,piece,1,40,SST,6200,12000,13353,1353,4847,
+    1,piece,1,670,COAL,250,13353,13408,55,195,
+    1,piece,1,930,GR,420,13408,13500,92,328,
+    2,piece,1,1400,SH,930,13500,14430,930,0,
+    2,lost,,,,,14430,14580,150,,
+    2,piece,2,0,SST,620,14580,15200,620,0,
+    2,lost,,,,,15200,150000,134800,,
+
+    """
+}
+
+test "a limit may be at either end of its range" {
+  limits = "--min-recovery {each(0, 100)} --max-recovery {each(100, 10_000)}"
+  expect reconcile("1,0,0\n2,0,1000\n", "1,0,1000,SST\n", limits) == 0
+}
+
+test "any other limit stops the command, and its option is named" {
+  (option, too_low, too_high) =
+    each(("--min-recovery", "-1", "101"), ("--max-recovery", "99", "10001"))
+  value = each(too_low, too_high, "100.0", "100%", "1e2", "all", "99999999999999999999", "")
+  expect reconcile(example_blocks, example_pieces, "{option} {value}") == 2 and Stdout.out == ""
+  expect Log.lines.size == 1 and Log.lines[0].contains(option)
+}
+
 test "a faulty log stops the command before it writes anything" {
   expect reconcile("1,0,0\n1,900,1.5\n", "") == 2 and Stdout.out == ""
   expect Log.lines == ["reconcile: blocks: depth_mm: must be a whole number, on line 3"]
@@ -162,6 +191,12 @@ test "no option may be given twice" {
   expect reconcile("1,0,0\n2,0,1000\n", "", "--out table {option} other") == 2
   expect Log.lines == ["reconcile: {option} was given twice (see --help)"]
   expect not Fs.files.has("table") and not Fs.files.has("other")
+}
+
+test "a limit can't be given twice" {
+  option = each("--min-recovery", "--max-recovery")
+  expect reconcile(example_blocks, example_pieces, "{option} 100 {option} 100") == 2
+  expect Log.lines == ["reconcile: {option} was given twice (see --help)"]
 }
 
 test "--out saves the table" {
@@ -441,15 +476,21 @@ fn shuffled_logs(boxes: Boxes, edit rng: random.Rng) -> (Text, Text) {
 test "the table, the reports and the totals agree with a plain model" (
   seed: u64,
   has_default_rule: Bool,
+  least: MinPercent?,
+  most: MaxPercent?,
 ) with LostCore = PanicsOnOddCodes {} {
   var rng = random.new(seed)
   boxes = random_boxes(edit rng)
   (blocks, pieces) = shuffled_logs(boxes, edit rng)
-  expected = model.expected(boxes, has_default_rule)
+  expected = model.expected(boxes, has_default_rule, least else 50, most else 120)
   sim.allow_panics(expected.log.count(line => line.contains("the rules library failed")))
 
   rules = if has_default_rule { "site.rules" } else { "no_default.rules" }
-  exit_code = reconcile(blocks, pieces, rules: rules)
+  var limits = ""
+  if least is some(percent) { limits += " --min-recovery {percent}" }
+  if most is some(percent) { limits += " --max-recovery {percent}" }
+
+  exit_code = reconcile(blocks, pieces, limits, rules)
   expect Stdout.out.utf8_lossy() == header + expected.rows
   expect Log.lines == expected.log
   expect exit_code == expected.exit_code
@@ -459,7 +500,7 @@ test "the made-up holes have every kind of case" {
   var rng = random.new(1), printed = "", has_shared_position = false, has_piece_at_block = false
   for i in 0..200 {
     boxes = random_boxes(edit rng)
-    expected = model.expected(boxes, i % 2 == 0)
+    expected = model.expected(boxes, i % 2 == 0, 50, 120)
     printed += expected.rows + expected.log.join("\n")
     spots = Set.of(boxes.blocks.map(block => (block.box, block.position)))
     if spots.size < boxes.blocks.size { has_shared_position = true }

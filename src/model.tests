@@ -26,7 +26,7 @@ pub data Expected { rows: Text = "", log: List<Text> = [], exit_code: u8 = 0 }
 
 data Fault { name: Str, reason: Text }
 
-pub fn expected(boxes: Boxes, has_default_rule: Bool) -> Expected {
+pub fn expected(boxes: Boxes, has_default_rule: Bool, least: Int, most: Int) -> Expected {
   var expected = Expected {}, corrected = 0, flagged = 0, lost = 0, expansion = 0
   runs = max(boxes.blocks.size - 1, 0)
   expected.add_strays(boxes.after_block(0), "before the first block")
@@ -55,7 +55,7 @@ pub fn expected(boxes: Boxes, has_default_rule: Bool) -> Expected {
     }
 
     // A flag changes nothing in a row but its last cell.
-    flag = recovery_flag(measured, bottom.depth - top.depth)
+    flag = recovery_flag(measured, bottom.depth - top.depth, least, most)
     for row in alone.rows.lines() { expected.rows += "{row}{flag?.name else ""}\n" }
     if flag is some(why) {
       flagged += 1
@@ -103,13 +103,13 @@ fn Boxes.disorder(self, number: Int) -> Fault? {
   Fault { name: "blocks_out_of_order", reason: "blocks out of order: {reason}" }
 }
 
-fn recovery_flag(measured: Int, length: Int) -> Fault? {
+fn recovery_flag(measured: Int, length: Int, least: Int, most: Int) -> Fault? {
   percent = F64(100 * measured) / F64(length)
   words = "its pieces measure {measured} mm, so recovery is"
-  if percent < 50.0 {
-    Fault { name: "low_recovery", reason: "{words} under 50%" }
-  } else if percent > 120.0 {
-    Fault { name: "high_recovery", reason: "{words} over 120%" }
+  if percent < F64(least) {
+    Fault { name: "low_recovery", reason: "{words} under {least}%" }
+  } else if percent > F64(most) {
+    Fault { name: "high_recovery", reason: "{words} over {most}%" }
   } else {
     none
   }
