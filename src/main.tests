@@ -24,6 +24,11 @@ fn reconcile(blocks: Str, pieces: Str, more_arguments: Str = "", rules: Str = "s
   main()
 }
 
+// A log of pieces in which each of the first `count` boxes holds one piece of 3 m.
+fn full_boxes(count: Size) -> Text {
+  List.filled_by(count, at => "{at + 1},10,3000,SST\n").join("")
+}
+
 test "a hole with a short run and an expanded one" {
   expect reconcile("1,0,0\n1,900,1000\n2,900,2000\n", "1,0,800,COAL\n1,900,550,SH\n2,0,550,SH\n")
     == 0
@@ -50,6 +55,27 @@ test "runs with blocks out of order are reported, and the batch goes on" {
     "reconcile: not corrected: run 1 (box 1, 0 to 9000 mm): blocks out of order: it would cross the one at 2000 mm",
     "reconcile: not corrected: run 2 (box 2, 9000 to 2000 mm): blocks out of order: the bottom one is no deeper than the top",
     "reconcile: corrected 1 of 3 runs, with 0 mm of lost core and 0 mm of expansion",
+  ]
+}
+
+test "core between two blocks at one depth spoils the runs beside it, but a block logged twice doesn't" {
+  blocks = "1,0,7000\n2,0,10000\n3,0,13000\n4,0,13000\n5,0,19000\n6,0,22000\n6,5,22000\n7,0,25000\n"
+  expect reconcile(blocks, full_boxes(6)) == 1
+  expect Stdout.out == header + """
+    1,piece,1,10,SST,3000,7000,10000,3000,0,
+    2,uncorrected,2,10,SST,3000,,,,,blocks_out_of_order
+    3,uncorrected,3,10,SST,3000,,,,,blocks_out_of_order
+    4,uncorrected,4,10,SST,3000,,,,,blocks_out_of_order
+    5,piece,5,10,SST,3000,19000,22000,3000,0,
+    7,piece,6,10,SST,3000,22000,25000,3000,0,
+
+    """
+  expect Log.lines == [
+    "reconcile: not corrected: run 2 (box 2, 10000 to 13000 mm): blocks out of order: there's core between two blocks at 13000 mm",
+    "reconcile: not corrected: run 3 (box 3, 13000 to 13000 mm): blocks out of order: there's core between two blocks at 13000 mm",
+    "reconcile: not corrected: run 4 (box 4, 13000 to 19000 mm): blocks out of order: there's core between two blocks at 13000 mm",
+    "reconcile: not corrected: run 6 (box 6, 22000 to 22000 mm): blocks out of order: the bottom one is no deeper than the top",
+    "reconcile: corrected 3 of 7 runs, with 0 mm of lost core and 0 mm of expansion",
   ]
 }
 
