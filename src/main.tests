@@ -434,6 +434,19 @@ test "the printed table keeps the spec's rules for any hole" (boxes: List<Found>
   expect exit_code == if is_clean { 0 } else { 1 }
 }
 
+test "whichever block is given another's depth, no core is placed at a wrong one" {
+  // Box n really has the core from 3n to 3n + 3 m.
+  (mistyped, copied) = (each(1..=6), each(1..=6))
+  blocks =
+    [1, 2, 3, 4, 5, 6].map(box => "{box},0,{3000 * if box == mistyped { copied } else { box }}\n")
+  expect reconcile(blocks.join(""), full_boxes(5)) == if mistyped == copied { 0 } else { 1 }
+
+  for row in csv.decode<Printed>(Stdout.out.utf8_lossy(), ',') {
+    some(run) = row.run else panic("a piece is outside the blocks")
+    expect row.kind == "uncorrected" or (row.top_mm == 3000 * run and row.length_mm == 3000)
+  }
+}
+
 // A real crash of the library would end the test. So this panics in its place, as the call would,
 // and leaves everything else to the library.
 type PanicsOnOddCodes {}
@@ -541,6 +554,7 @@ test "the made-up holes have every kind of case" {
     "no_rule",
     "low_recovery",
     "high_recovery",
+    "core between two blocks",
     "no deeper",
     "would cross",
     "same depths",

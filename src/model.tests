@@ -90,7 +90,14 @@ fn Boxes.disorder(self, number: Int) -> Fault? {
     if depths[i - 1] == top and depths[i] == bottom { same_runs += 1 }
   }
 
-  reason: Text = if bottom <= top {
+  var doubtful = List<Int>()
+  for i in 1..depths.size {
+    if depths[i - 1] == depths[i] and not @after_block(i).is_empty() { doubtful.push(depths[i]) }
+  }
+
+  reason: Text = if [top, bottom].first_where(depth => doubtful.has(depth)) is some(depth) {
+    "there's core between two blocks at {depth} mm"
+  } else if bottom <= top {
     "the bottom one is no deeper than the top"
   } else if depths.filter(depth => top < depth < bottom).min() is some(inside) {
     "it would cross the one at {inside} mm"
