@@ -10,10 +10,6 @@
   block and share no depth, so they're corrected, and the table's depths then go back up the hole.
   But the same happens when two blocks in a row lose a digit: with 100, 103, 6, 9 and 112 m, a run is
   placed at 6 to 9 m, and only its two neighbours are reported. Refusing it would refuse both cases.
-- **Are two blocks at the same depth out of order?** Taken as yes, since no piece fits between them.
-  The runs on either side are still corrected. So with 10, 13, 13 and 19 m, where the second 13 should
-  be 16, the last run is placed 3 m too high. Refusing both neighbours would prevent that, but then a
-  block that's only logged twice would cost two sound runs.
 - **Should a log that isn't UTF-8 be read?** One `°` from Excel's plain CSV, even in a column that's
   ignored, stops the command, and no line is named. Reading it would mean guessing its encoding.
 - **What becomes of a run on which the rules library crashes?** It's reported and left uncorrected,
@@ -39,6 +35,9 @@
   position comes after that block.
 - A run with no pieces is all lost core, and its recovery is 0%.
 - The summary counts a flagged run as corrected too, and mentions flags only if there are any.
+- A run whose two blocks have the same depth is out of order. If it holds any piece, so is every run
+  with a block at that depth, anywhere in the hole, and that's the reason that each report gives. If
+  it holds none, the block was only logged twice, and spoils no other run, but the exit code is 1.
 - Pieces before the first block or after the last are reported and left uncorrected.
 - Two pieces at one position, or any faulty row or rule, stop the command before it writes anything.
 - The library is asked only about runs that are short, so an odd rock code in any other does no harm.

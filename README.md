@@ -61,8 +61,9 @@ is given. They hold whatever the library answers, for a batch that runs to its e
 - Each pair of blocks that are neighbours in the boxes makes a run. Every piece is kept once, in box
   order, in the run that it lies in. A piece is called outside the blocks only if it is.
 - A run's blocks count as out of order just if the bottom one is no deeper than the top, another
-  block's depth is between them, or another run has the same depths. So blocks that only get deeper
-  spoil no run, and no depth belongs to two corrected runs.
+  block's depth is between them, another run has the same depths, or a run that holds a piece has one
+  of its depths on both blocks. So blocks that only get deeper spoil no run, and no depth belongs to
+  two corrected runs.
 
 **Each run**
 - Every corrected piece lies between its run's blocks. The pieces keep their order and never overlap.

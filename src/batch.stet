@@ -236,6 +236,8 @@ fn describe(run: Run) -> LogLine {
 
 fn explain(run: Run, problem: Problem) -> LogLine {
   match problem {
+    :out_of_order(:doubtful(depth)) =>
+      "blocks out of order: there's core between two blocks at {depth} mm"
     :out_of_order(:not_deeper) => "blocks out of order: the bottom one is no deeper than the top"
     :out_of_order(:crosses(depth)) => "blocks out of order: it would cross the one at {depth} mm"
     :out_of_order(:repeated) => "blocks out of order: another run has the same depths"

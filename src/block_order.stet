@@ -4,12 +4,15 @@ import ./placement { Millimetres, Span }
 pub type Order = in_order(Span) | out_of_order(Disorder)
 
 pub type Disorder =
-  | not_deeper            // The bottom block is no deeper than the top one.
-  | crosses(Millimetres)  // A block elsewhere in the hole has this depth, which is inside the run.
-  | repeated              // Another run has the same two depths.
+  | doubtful(Millimetres)  // One of its blocks has this depth, and some run with core has it twice.
+  | not_deeper             // The bottom block is no deeper than the top one.
+  | crosses(Millimetres)   // A block elsewhere in the hole has this depth, which is inside the run.
+  | repeated               // Another run has the same two depths.
 
-// Takes the depths on a hole's blocks, as they lie in the boxes, and judges each run.
-pub fn judge_runs(depths: [Millimetres]) -> List<Order> {
+// Takes the depths on a hole's blocks, as they lie in the boxes, and whether each run holds any
+// piece. Judges each run.
+pub fn judge_runs(depths: [Millimetres], has_core: [Bool]) -> List<Order> {
+  proved require has_core.size == max(depths.size - 1, 0)
   claim result.size == max(depths.size - 1, 0)
   claim every run, order in result {
     if order is :in_order(span) { span.top == depths[run] and span.bottom == depths[run + 1] }
@@ -38,31 +41,52 @@ pub fn judge_runs(depths: [Millimetres]) -> List<Order> {
 
   // A run is refused only for a fault that it really has.
   claim every run, order in result {
-    if order is :out_of_order(why) { has_disorder(depths, run, why) }
+    if order is :out_of_order(why) { has_disorder(depths, has_core, run, why) }
   }
 
   // If two runs have the same depths, neither is corrected.
   claim every run, order in result {
-    if order is :in_order(_) { not has_disorder(depths, run, :repeated) }
+    if order is :in_order(_) { not is_repeated(depths, run) }
+  }
+
+  // If core lies between two blocks at one depth, no run with a block at that depth is corrected.
+  claim every order in result {
+    if order is :in_order(span) {
+      not is_doubtful(depths, has_core, span.top) and not is_doubtful(depths, has_core, span.bottom)
+    }
   }
 
   sorted = depths.sorted()
   repeated = repeated_runs(depths)
-  List.filled_by(max(depths.size - 1, 0), run => {
-    judge(depths[run], depths[run + 1], sorted, repeated.has((depths[run], depths[run + 1])))
+  doubtful = doubtful_depths(depths, has_core)
+  List.filled_by(has_core.size, run => {
+    judge(depths[run], depths[run + 1], sorted, repeated, doubtful)
   })
 }
 
-pub spec fn has_disorder(depths: [Millimetres], run: Int, why: Disorder) -> Bool {
+pub spec fn has_disorder(depths: [Millimetres], has_core: [Bool], run: Int, why: Disorder) -> Bool {
   require 0 <= run < depths.size - 1
 
   (top, bottom) = (depths[run], depths[run + 1])
   match why {
+    :doubtful(depth) => (depth == top or depth == bottom) and is_doubtful(depths, has_core, depth)
     :not_deeper => bottom <= top
     :crosses(depth) => depths.has(depth) and top < depth < bottom
-    :repeated => any other in 0..depths.size - 1 {
-      other != run and depths[other] == top and depths[other + 1] == bottom
-    }
+    :repeated => is_repeated(depths, run)
+  }
+}
+
+pub spec fn is_doubtful(depths: [Millimetres], has_core: [Bool], depth: Int) -> Bool {
+  any run in 0..min(has_core.size, depths.size - 1) {
+    has_core[run] and depths[run] == depth and depths[run + 1] == depth
+  }
+}
+
+pub spec fn is_repeated(depths: [Millimetres], run: Int) -> Bool {
+  require 0 <= run < depths.size - 1
+
+  any other in 0..depths.size - 1 {
+    other != run and depths[other] == depths[run] and depths[other + 1] == depths[run + 1]
   }
 }
 
@@ -72,13 +96,39 @@ pub spec fn is_rising(depths: [Millimetres]) -> Bool {
   }
 }
 
-fn judge(top: Millimetres, bottom: Millimetres, sorted: [Millimetres], is_repeated: Bool) -> Order {
+fn judge(
+  top: Millimetres,
+  bottom: Millimetres,
+  sorted: [Millimetres],
+  repeated: Set<(Millimetres, Millimetres)>,
+  doubtful: Set<Millimetres>,
+) -> Order {
+  if doubtful.has(top) { return :out_of_order(:doubtful(top)) }
+  if doubtful.has(bottom) { return :out_of_order(:doubtful(bottom)) }
   if bottom <= top { return :out_of_order(:not_deeper) }
   if sorted.get(sorted.partition_point(depth => depth <= top)) is some(next) and next < bottom {
     return :out_of_order(:crosses(next))
   }
 
-  if is_repeated { :out_of_order(:repeated) } else { :in_order(Span { top, bottom }) }
+  if repeated.has((top, bottom)) {
+    :out_of_order(:repeated)
+  } else {
+    :in_order(Span { top, bottom })
+  }
+}
+
+// Returns each depth that's on both blocks of a run with core. One of the two is mistyped, and the
+// logs can't tell which. With no core between them, they're just one block that was logged twice.
+fn doubtful_depths(depths: [Millimetres], has_core: [Bool]) -> Set<Millimetres> {
+  proved require has_core.size == max(depths.size - 1, 0)
+  claim every depth: Millimetres { result.has(depth) == is_doubtful(depths, has_core, depth) }
+
+  var doubtful = Set<Millimetres>()
+  for run in 0..has_core.size {
+    if has_core[run] and depths[run] == depths[run + 1] { doubtful.add(depths[run]) }
+  }
+
+  doubtful
 }
 
 // Returns the top and bottom depths that more than one run has.
@@ -92,7 +142,7 @@ fn repeated_runs(depths: [Millimetres]) -> Set<(Millimetres, Millimetres)> {
   }
 
   claim every at in 1..depths.size {
-    if result.has((depths[at - 1], depths[at])) { has_disorder(depths, at - 1, :repeated) }
+    if result.has((depths[at - 1], depths[at])) { is_repeated(depths, at - 1) }
   }
 
   claim if is_rising(depths) { result.is_empty() }
@@ -108,7 +158,7 @@ fn repeated_runs(depths: [Millimetres]) -> Set<(Millimetres, Millimetres)> {
     }
 
     invariant every i in 1..depths.size {
-      if repeated.has((depths[i - 1], depths[i])) { has_disorder(depths, i - 1, :repeated) }
+      if repeated.has((depths[i - 1], depths[i])) { is_repeated(depths, i - 1) }
     }
 
     ends = (depths[at - 1], depths[at])

@@ -1,15 +1,20 @@
 fn in_order(top: Millimetres, bottom: Millimetres) -> Order { :in_order(Span { top, bottom }) }
 
-expect judge_runs([]).is_empty() and judge_runs([10]).is_empty()
-expect judge_runs([10, 13, 16]) == [in_order(10, 13), in_order(13, 16)]
+// Every run holds core.
+fn judge_full_runs(depths: [Millimetres]) -> List<Order> {
+  judge_runs(depths, List.filled(max(depths.size - 1, 0), true))
+}
+
+expect judge_full_runs([]).is_empty() and judge_full_runs([10]).is_empty()
+expect judge_full_runs([10, 13, 16]) == [in_order(10, 13), in_order(13, 16)]
 
 test "one mistyped block spoils only the two runs that it ends and begins" {
-  expect judge_runs([7, 10, 130, 16, 19])
+  expect judge_full_runs([7, 10, 130, 16, 19])
     == [in_order(7, 10), :out_of_order(:crosses(16)), :out_of_order(:not_deeper), in_order(16, 19)]
 }
 
 test "two swapped blocks spoil the three runs that touch them" {
-  expect judge_runs([10, 16, 13, 19, 22]) == [
+  expect judge_full_runs([10, 16, 13, 19, 22]) == [
     :out_of_order(:crosses(13)),
     :out_of_order(:not_deeper),
     :out_of_order(:crosses(16)),
@@ -17,26 +22,46 @@ test "two swapped blocks spoil the three runs that touch them" {
   ]
 }
 
-test "two blocks at one depth spoil only the run between them" {
-  expect judge_runs([10, 13, 13, 16])
+test "a block that's logged twice spoils only the empty run between the two" {
+  expect judge_runs([10, 13, 13, 16], [true, false, true])
     == [in_order(10, 13), :out_of_order(:not_deeper), in_order(13, 16)]
 }
 
+test "core between two blocks at one depth spoils every run with a block at that depth" {
+  spoiled = Order.out_of_order(:doubtful(13))
+  expect judge_full_runs([7, 10, 13, 13, 19, 22])
+    == [in_order(7, 10), spoiled, spoiled, spoiled, in_order(19, 22)]
+
+  // That includes a run with no core, and one that's elsewhere in the boxes.
+  expect judge_runs([13, 13, 5, 4, 10, 13], [true, true, true, true, false])[4] == spoiled
+}
+
 test "two runs with the same depths are both refused" {
-  expect judge_runs([10, 13, 10, 13])
+  expect judge_full_runs([10, 13, 10, 13])
     == [:out_of_order(:repeated), :out_of_order(:not_deeper), :out_of_order(:repeated)]
 }
 
 // With so few depths, blocks often tie.
 type FewDepths = Int where 0 <= it <= 7
 
-test "exactly the runs that NOTES.md describes are in order" (few: List<FewDepths>) {
-  depths: List<Millimetres> = few.map(depth => depth)
-  for run, order in judge_runs(depths) {
+test "exactly the runs that NOTES.md describes are in order" (
+  first: FewDepths,
+  rest: List<(Bool, FewDepths)>,
+) {
+  has_core = rest.map(run => run.0)
+  var depths: List<Millimetres> = [first]
+  for (_, bottom) in rest { depths.push(bottom) }
+
+  for run, order in judge_runs(depths, has_core) {
     (top, bottom) = (depths[run], depths[run + 1])
     var is_sound = top < bottom and not depths.any(depth => top < depth < bottom)
     for other in 0..depths.size - 1 {
       if other != run and depths[other] == top and depths[other + 1] == bottom { is_sound = false }
+      if has_core[other]
+          and depths[other] == depths[other + 1]
+          and [top, bottom].has(depths[other]) {
+        is_sound = false
+      }
     }
 
     expect (order is :in_order(_)) == is_sound

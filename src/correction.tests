@@ -39,8 +39,8 @@ test "a run that's full or overfull doesn't need the library" {
 }
 
 test "a run whose blocks are out of order is left uncorrected" {
-  expect correct(run_to(each(9000, 10_000), [("GR", 300)]), site_rulebook())
-    == :uncorrected(:out_of_order(:not_deeper))
+  (bottom, why) = each((9000, Disorder.not_deeper), (10_000, Disorder.doubtful(10_000)))
+  expect correct(run_to(bottom, [("GR", 300)]), site_rulebook()) == :uncorrected(:out_of_order(why))
 }
 
 test "a run is left uncorrected if the library has no good answer" {

@@ -1,6 +1,6 @@
 // Sorts a hole's blocks and pieces by where they lie in the boxes, and divides them into runs.
 import csv
-import ./block_order { Order, has_disorder, is_rising }
+import ./block_order { Order, has_disorder, is_repeated, is_rising }
 import ./placement { Length, Millimetres }
 
 pub type BoxNumber = Int where it >= 0, "can't be negative"
@@ -68,7 +68,7 @@ pub fn Hole.new(blocks: [Block], take pieces: List<Piece>) -> Hole {
   // Any other run really has the fault that it's refused for, so rising blocks spoil none.
   spec depths = as_boxed(blocks).map(block => block.depth_mm)
   claim every i, run in result.runs {
-    if run.order is :out_of_order(why) { has_disorder(depths, i, why) }
+    if run.order is :out_of_order(why) { has_disorder(depths, result.has_core(), i, why) }
   }
 
   claim if is_rising(depths) {
@@ -77,7 +77,18 @@ pub fn Hole.new(blocks: [Block], take pieces: List<Piece>) -> Hole {
 
   // If two runs have the same depths, neither is corrected.
   claim every i, run in result.runs {
-    if run.order is :in_order(_) { not has_disorder(depths, i, :repeated) }
+    if run.order is :in_order(_) { not is_repeated(depths, i) }
+  }
+
+  // If core lies between two blocks at one depth, every run with a block at that depth is refused.
+  claim every flat in result.runs {
+    if flat.pieces.size > 0 and flat.top.depth_mm == flat.bottom.depth_mm {
+      every run in result.runs {
+        if flat.top.depth_mm == run.top.depth_mm or flat.top.depth_mm == run.bottom.depth_mm {
+          run.order is :out_of_order(_)
+        }
+      }
+    }
   }
 
   pieces.sort_by(piece => piece.spot())
@@ -100,6 +111,8 @@ fn as_boxed(blocks: [Block]) -> List<Block> {
 spec fn Hole.all_pieces(self) -> [Piece] {
   @before_blocks + @runs.flat_map(run => run.pieces) + @after_blocks
 }
+
+spec fn Hole.has_core(self) -> [Bool] { @runs.map(run => run.pieces.size > 0) }
 
 spec fn Hole.has_runs_between(self, blocks: [Block]) -> Bool {
   @runs.size == max(blocks.size - 1, 0) and every i, run in @runs {
@@ -139,29 +152,36 @@ fn divide(blocks: [Block], pieces: [Piece]) -> Hole {
   claim identical(result.all_pieces(), pieces)
   claim result.has_runs_between(blocks)
   claim result.runs.map(run => run.order)
-    == block_order.judge_runs(blocks.map(block => block.depth_mm))
+    == block_order.judge_runs(blocks.map(block => block.depth_mm), result.has_core())
   claim every run in result.runs { run.holds_its_pieces() }
   claim if blocks.size > 0 {
     (every piece in result.before_blocks { lies_before(piece, blocks[0]) })
       and every piece in result.after_blocks { not lies_before(piece, blocks[blocks.size - 1]) }
   }
 
-  first_block = blocks.first()
-    else return Hole { before_blocks: pieces, runs: [], after_blocks: [] }
-  var start = count_before(pieces, first_block), runs = List<Run>()
-  before_blocks = copy pieces[..start]
-  orders = block_order.judge_runs(blocks.map(block => block.depth_mm))
-  for at, order in orders {
-    invariant runs.size == at and every i, run in runs { run.order == orders[i] }
-    invariant every i in start..pieces.size { not lies_before(pieces[i], blocks[at]) }
-
-    (top, bottom) = (blocks[at], blocks[at + 1])
-    end = start + count_before(pieces[start..], bottom)
-    runs.push(Run { number: at + 1, top, bottom, order, pieces: copy pieces[start..end] })
-    start = end
+  if blocks.is_empty() {
+    return Hole { before_blocks: pieces, runs: [], after_blocks: [] }
   }
 
-  Hole { before_blocks, runs, after_blocks: copy pieces[start..] }
+  // Run i has the pieces from `cuts[i]` up to `cuts[i + 1]`.
+  cuts = blocks.map(block => count_before(pieces, block))
+  has_core = List.filled_by(blocks.size - 1, at => cuts[at] < cuts[at + 1])
+  orders = block_order.judge_runs(blocks.map(block => block.depth_mm), has_core)
+  var runs = List<Run>()
+  for at, order in orders {
+    invariant runs.size == at and every i, run in runs { run.order == orders[i] }
+
+    (top, bottom) = (blocks[at], blocks[at + 1])
+    runs.push(Run {
+      number: at + 1,
+      top,
+      bottom,
+      order,
+      pieces: copy pieces[cuts[at]..cuts[at + 1]],
+    })
+  }
+
+  Hole { before_blocks: copy pieces[..cuts[0]], runs, after_blocks: copy pieces[cuts[runs.size]..] }
 }
 
 // A piece that starts exactly at a block's position comes after it.
