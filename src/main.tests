@@ -79,6 +79,26 @@ test "core between two blocks at one depth spoils the runs beside it, but a bloc
   ]
 }
 
+test "a run that's shallower than an earlier one is refused, and so is the earlier one" {
+  blocks = "1,0,100000\n2,0,103000\n3,0,6000\n4,0,9000\n5,0,112000\n6,0,115000\n"
+  expect reconcile(blocks, full_boxes(5)) == 1
+  expect Stdout.out == header + """
+    1,uncorrected,1,10,SST,3000,,,,,blocks_out_of_order
+    2,uncorrected,2,10,SST,3000,,,,,blocks_out_of_order
+    3,uncorrected,3,10,SST,3000,,,,,blocks_out_of_order
+    4,uncorrected,4,10,SST,3000,,,,,blocks_out_of_order
+    5,piece,5,10,SST,3000,112000,115000,3000,0,
+
+    """
+  expect Log.lines == [
+    "reconcile: not corrected: run 1 (box 1, 100000 to 103000 mm): blocks out of order: run 3 is later in the boxes, but shallower",
+    "reconcile: not corrected: run 2 (box 2, 103000 to 6000 mm): blocks out of order: the bottom one is no deeper than the top",
+    "reconcile: not corrected: run 3 (box 3, 6000 to 9000 mm): blocks out of order: run 1 is earlier in the boxes, but deeper",
+    "reconcile: not corrected: run 4 (box 4, 9000 to 112000 mm): blocks out of order: it would cross the one at 100000 mm",
+    "reconcile: corrected 1 of 5 runs, with 0 mm of lost core and 0 mm of expansion",
+  ]
+}
+
 test "pieces outside the blocks are reported" {
   expect reconcile("2,0,0\n3,0,500\n", "1,0,10,GR\n2,0,500,GR\n3,0,20,GR\n3,20,30,GR\n") == 1
   expect Stdout.out == header + """
