@@ -37,12 +37,10 @@ pub type Hole {
   pub readonly runs: List<Run>,
   pub readonly after_blocks: List<Piece>,
 }
-  // No depth belongs to two runs that will be corrected.
+  // The runs that will be corrected go down the hole, so no depth belongs to two of them.
   claim every j in 0..@runs.size {
     every i in 0..j {
-      if @runs[i].order is :in_order(a) and @runs[j].order is :in_order(b) {
-        a.bottom <= b.top or b.bottom <= a.top
-      }
+      if @runs[i].order is :in_order(a) and @runs[j].order is :in_order(b) { a.bottom <= b.top }
     }
   }
 

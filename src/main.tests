@@ -422,6 +422,10 @@ test "the printed table keeps the spec's rules for any hole" (boxes: List<Found>
     if 1 <= runs[i] < depths.size { expect row.run == runs[i] } else { expect row.run is none }
   }
 
+  // The depths never go back up the hole.
+  expect rows.filter_map(row => row.top_mm).is_sorted()
+  expect rows.filter_map(row => row.bottom_mm).is_sorted()
+
   var is_clean = rows.all(row => row.run is not none)
   for number in 1..depths.size {
     run_rows = rows.filter(row => row.run == number)
