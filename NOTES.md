@@ -1,15 +1,6 @@
 # Notes
 
 ## Open questions about the spec
-- **Which runs does a mistyped block spoil?** With blocks at 10, 13, 12 and 16 m, only the middle run
-  goes backward. But correcting the other two could put a piece across the block at 12 or 13 m, and
-  two pieces at one depth. So a run's blocks also count as out of order if another block's depth is
-  strictly between them, or if another run has the same two depths.
-- **Is a sound run out of order if it's shallower than an earlier one?** With blocks at 20, 30, 10
-  and 20 m, as when boxes are misnumbered, only the middle run is refused. The other two cross no
-  block and share no depth, so they're corrected, and the table's depths then go back up the hole.
-  But the same happens when two blocks in a row lose a digit: with 100, 103, 6, 9 and 112 m, a run is
-  placed at 6 to 9 m, and only its two neighbours are reported. Refusing it would refuse both cases.
 - **Should a log that isn't UTF-8 be read?** One `°` from Excel's plain CSV, even in a column that's
   ignored, stops the command, and no line is named. Reading it would mean guessing its encoding.
 - **What becomes of a run on which the rules library crashes?** It's reported and left uncorrected,
@@ -29,15 +20,22 @@
 8. A corrected run is flagged just when its recovery is outside the limits, and the limits never
    change a depth.
 9. The command exits with 0 only if nothing was left uncorrected or flagged.
+10. Corrected depths never go back up the hole, from the table's first row to its last.
 
 ## Other rules
 - A piece belongs to the run in which its upper end lies. One that starts exactly at a block's
   position comes after that block.
 - A run with no pieces is all lost core, and its recovery is 0%.
 - The summary counts a flagged run as corrected too, and mentions flags only if there are any.
+- A run's blocks are out of order if the bottom one is shallower than the top, if another block's
+  depth is strictly between them, or if another run has the same two depths. So with blocks at 10,
+  13, 12 and 16 m, no run is corrected.
 - A run whose two blocks have the same depth is out of order. If it holds any piece, so is every run
   with a block at that depth, anywhere in the hole, and that's the reason that each report gives. If
   it holds none, the block was only logged twice, and spoils no other run, but the exit code is 1.
+- Of the runs that pass those tests, if one is later in the boxes than another and shallower, both are
+  out of order. That holds even if one is empty, or the library would fail on it. Each one's report
+  names the shallowest later run that it conflicts with, or if there's none, the deepest earlier one.
 - Pieces before the first block or after the last are reported and left uncorrected.
 - Two pieces at one position, or any faulty row or rule, stop the command before it writes anything.
 - The library is asked only about runs that are short, so an odd rock code in any other does no harm.

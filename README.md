@@ -23,6 +23,12 @@ A piece that can't be corrected has the kind `uncorrected`, no depths, and a `pr
 `blocks_out_of_order`, `library_failed`, `no_rule` or `outside_blocks`. Standard error has a line for
 each such run, and a summary. These begin with `reconcile:`, and a crash's trace doesn't.
 
+If a run is later in the boxes than another, and shallower, the logs can't tell which is wrong. So if
+both pass the other tests of block order, which are in NOTES.md, both are `blocks_out_of_order`, and
+each one's report names a run that it conflicts with. **This can refuse many sound runs.** Two blocks
+at 6 and 9 m for 106 and 109 m spoil every run before them that's deeper. Look first at the run that
+most of the reports name.
+
 A run's recovery is the sum of its pieces' measured lengths, as a percentage of its block-to-block
 length, with no rounding. A corrected run is flagged if that's outside the limits, since a number may
 be mistyped. One that's exactly at a limit isn't. A flagged run keeps its depths, each of its rows has
@@ -62,8 +68,9 @@ is given. They hold whatever the library answers, for a batch that runs to its e
   order, in the run that it lies in. A piece is called outside the blocks only if it is.
 - A run's blocks count as out of order just if the bottom one is no deeper than the top, another
   block's depth is between them, another run has the same depths, or a run that holds a piece has one
-  of its depths on both blocks. So blocks that only get deeper spoil no run, and no depth belongs to
-  two corrected runs.
+  of its depths on both blocks. Or else it's one of two runs that pass those tests, of which the later
+  is shallower, and the run that it's given as its reason is such another. So blocks that only get
+  deeper spoil no run, and each corrected run is wholly below the ones before it.
 
 **Each run**
 - Every corrected piece lies between its run's blocks. The pieces keep their order and never overlap.

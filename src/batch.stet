@@ -241,6 +241,10 @@ fn explain(run: Run, problem: Problem) -> LogLine {
     :out_of_order(:not_deeper) => "blocks out of order: the bottom one is no deeper than the top"
     :out_of_order(:crosses(depth)) => "blocks out of order: it would cross the one at {depth} mm"
     :out_of_order(:repeated) => "blocks out of order: another run has the same depths"
+    :out_of_order(:shallower_than(number)) =>
+      "blocks out of order: run {number} is earlier in the boxes, but deeper"
+    :out_of_order(:deeper_than(number)) =>
+      "blocks out of order: run {number} is later in the boxes, but shallower"
     :no_rule(rock) => "there's no rule for the rock code {quoted_line(rock)}"
     :library_failed => "the rules library failed on the rock codes {rock_codes(run)}"
   }

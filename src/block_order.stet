@@ -3,11 +3,14 @@ import ./placement { Millimetres, Span }
 
 pub type Order = in_order(Span) | out_of_order(Disorder)
 
+// The last two name another run by its number, which is its index plus 1.
 pub type Disorder =
-  | doubtful(Millimetres)  // One of its blocks has this depth, and some run with core has it twice.
+  | doubtful(Millimetres)  // One of its blocks has this depth, and a run with core has it on both.
   | not_deeper             // The bottom block is no deeper than the top one.
   | crosses(Millimetres)   // A block elsewhere in the hole has this depth, which is inside the run.
   | repeated               // Another run has the same two depths.
+  | shallower_than(Int)    // That run is earlier in the boxes, but deeper.
+  | deeper_than(Int)       // That run is later in the boxes, but shallower.
 
 // Takes the depths on a hole's blocks, as they lie in the boxes, and whether each run holds any
 // piece. Judges each run.
@@ -18,19 +21,16 @@ pub fn judge_runs(depths: [Millimetres], has_core: [Bool]) -> List<Order> {
     if order is :in_order(span) { span.top == depths[run] and span.bottom == depths[run + 1] }
   }
 
-  // No block of the hole is inside a run that will be corrected.
-  claim every order in result {
-    if order is :in_order(span) {
-      every depth in depths { not span.top < depth < span.bottom }
-    }
+  // A run that will be corrected has no fault, and conflicts with no run that passes the other
+  // tests.
+  claim every run, order in result {
+    if order is :in_order(_) { is_sound(depths, has_core, run) }
   }
 
-  // No depth belongs to two runs that will be corrected.
+  // The runs that will be corrected go down the hole, so no depth belongs to two of them.
   claim every j in 0..result.size {
     every i in 0..j {
-      if result[i] is :in_order(a) and result[j] is :in_order(b) {
-        a.bottom <= b.top or b.bottom <= a.top
-      }
+      if result[i] is :in_order(a) and result[j] is :in_order(b) { a.bottom <= b.top }
     }
   }
 
@@ -44,24 +44,30 @@ pub fn judge_runs(depths: [Millimetres], has_core: [Bool]) -> List<Order> {
     if order is :out_of_order(why) { has_disorder(depths, has_core, run, why) }
   }
 
-  // If two runs have the same depths, neither is corrected.
-  claim every run, order in result {
-    if order is :in_order(_) { not is_repeated(depths, run) }
-  }
+  refuse_conflicts(judge_each(depths, has_core))
+}
 
-  // If core lies between two blocks at one depth, no run with a block at that depth is corrected.
-  claim every order in result {
-    if order is :in_order(span) {
-      not is_doubtful(depths, has_core, span.top) and not is_doubtful(depths, has_core, span.bottom)
-    }
+pub spec fn is_sound(depths: [Millimetres], has_core: [Bool], run: Int) -> Bool {
+  is_candidate(depths, has_core, run) and every other in 0..depths.size - 1 {
+    not is_conflict(depths, has_core, other, run) and not is_conflict(depths, has_core, run, other)
   }
+}
 
-  sorted = depths.sorted()
-  repeated = repeated_runs(depths)
-  doubtful = doubtful_depths(depths, has_core)
-  List.filled_by(has_core.size, run => {
-    judge(depths[run], depths[run + 1], sorted, repeated, doubtful)
-  })
+// Whether there's such a run, and it passes every test but the one for conflicts.
+pub spec fn is_candidate(depths: [Millimetres], has_core: [Bool], run: Int) -> Bool {
+  0 <= run < depths.size - 1
+    and depths[run] < depths[run + 1]
+    and (every depth in depths { not depths[run] < depth < depths[run + 1] })
+    and not is_repeated(depths, run)
+    and not is_doubtful(depths, has_core, depths[run])
+    and not is_doubtful(depths, has_core, depths[run + 1])
+}
+
+pub spec fn is_conflict(depths: [Millimetres], has_core: [Bool], earlier: Int, later: Int) -> Bool {
+  is_candidate(depths, has_core, earlier)
+    and is_candidate(depths, has_core, later)
+    and earlier < later
+    and depths[later] < depths[earlier]
 }
 
 pub spec fn has_disorder(depths: [Millimetres], has_core: [Bool], run: Int, why: Disorder) -> Bool {
@@ -73,6 +79,8 @@ pub spec fn has_disorder(depths: [Millimetres], has_core: [Bool], run: Int, why:
     :not_deeper => bottom <= top
     :crosses(depth) => depths.has(depth) and top < depth < bottom
     :repeated => is_repeated(depths, run)
+    :shallower_than(number) => is_conflict(depths, has_core, number - 1, run)
+    :deeper_than(number) => is_conflict(depths, has_core, run, number - 1)
   }
 }
 
@@ -93,6 +101,113 @@ pub spec fn is_repeated(depths: [Millimetres], run: Int) -> Bool {
 pub spec fn is_rising(depths: [Millimetres]) -> Bool {
   every j in 0..depths.size {
     every i in 0..j { depths[i] < depths[j] }
+  }
+}
+
+// Puts each run to every test but the one for conflicts.
+fn judge_each(depths: [Millimetres], has_core: [Bool]) -> List<Order> {
+  proved require has_core.size == max(depths.size - 1, 0)
+  claim result.size == has_core.size
+  claim every run, order in result {
+    (order is :in_order(_)) == is_candidate(depths, has_core, run)
+  }
+
+  claim every run, order in result {
+    match order {
+      :in_order(span) => span.top == depths[run] and span.bottom == depths[run + 1]
+      :out_of_order(why) => has_disorder(depths, has_core, run, why)
+    }
+  }
+
+  sorted = depths.sorted()
+  repeated = repeated_runs(depths)
+  doubtful = doubtful_depths(depths, has_core)
+  List.filled_by(has_core.size, run => {
+    judge(depths[run], depths[run + 1], sorted, repeated, doubtful)
+  })
+}
+
+// If one run is later than another and shallower, the logs can't tell which is wrong, so both are
+// refused. A run has such a conflict just if it has one with the deepest run before it, or with the
+// shallowest after it.
+fn refuse_conflicts(orders: [Order]) -> List<Order> {
+  claim is_judged_from(orders, result)
+  claim every later in 0..orders.size {
+    every earlier in 0..later {
+      if goes_up(orders, earlier, later) {
+        result[earlier] is :out_of_order(_) and result[later] is :out_of_order(_)
+      }
+    }
+  }
+
+  var judged = copy orders
+  var deepest: (Int, Millimetres)? = none
+  for run, order in orders {
+    invariant is_judged_from(orders, judged)
+    invariant if deepest is some((other, top)) { other < run and has_top(orders, other, top) }
+    invariant every i in 0..run {
+      if orders[i] is :in_order(passed) { deepest is some((_, top)) and passed.top <= top }
+    }
+
+    invariant every later in 0..run {
+      every earlier in 0..later {
+        if goes_up(orders, earlier, later) { judged[later] is :out_of_order(_) }
+      }
+    }
+
+    :in_order(span) = order else continue
+    if deepest is some((other, top)) and span.top < top {
+      judged[run] = :out_of_order(:shallower_than(other + 1))
+    } else {
+      deepest = (run, span.top)
+    }
+  }
+
+  var shallowest: (Int, Millimetres)? = none
+  for run, order in reverse orders {
+    invariant is_judged_from(orders, judged)
+    invariant if shallowest is some((other, top)) { other >= run and has_top(orders, other, top) }
+    invariant every i in run..orders.size {
+      if orders[i] is :in_order(passed) { shallowest is some((_, top)) and passed.top >= top }
+    }
+
+    invariant every later in 0..orders.size {
+      every earlier in 0..later {
+        if goes_up(orders, earlier, later) {
+          judged[later] is :out_of_order(_)
+            and (earlier < run or judged[earlier] is :out_of_order(_))
+        }
+      }
+    }
+
+    :in_order(span) = order else continue
+    if shallowest is some((other, top)) and span.top > top {
+      judged[run] = :out_of_order(:deeper_than(other + 1))
+    } else {
+      shallowest = (run, span.top)
+    }
+  }
+
+  judged
+}
+
+spec fn goes_up(orders: [Order], earlier: Int, later: Int) -> Bool {
+  0 <= earlier < later < orders.size
+    and orders[earlier] is :in_order(a)
+    and orders[later] is :in_order(b)
+    and b.top < a.top
+}
+
+spec fn has_top(orders: [Order], run: Int, top: Int) -> Bool {
+  0 <= run < orders.size and orders[run] is :in_order(span) and span.top == top
+}
+
+// Each run is as it was, or is refused for a conflict with the run that it names.
+spec fn is_judged_from(orders: [Order], judged: [Order]) -> Bool {
+  judged.size == orders.size and every run, order in judged {
+    order == orders[run]
+      or (order is :out_of_order(:shallower_than(number)) and goes_up(orders, number - 1, run))
+      or (order is :out_of_order(:deeper_than(number)) and goes_up(orders, run, number - 1))
   }
 }
 

@@ -41,6 +41,25 @@ test "two runs with the same depths are both refused" {
     == [:out_of_order(:repeated), :out_of_order(:not_deeper), :out_of_order(:repeated)]
 }
 
+test "one shallow run spoils every deeper one before it, but none that follows" {
+  expect judge_full_runs([1, 2, 100, 103, 106, 6, 9, 112, 115]) == [
+    in_order(1, 2),
+    :out_of_order(:crosses(6)),
+    :out_of_order(:deeper_than(6)),
+    :out_of_order(:deeper_than(6)),
+    :out_of_order(:not_deeper),
+    :out_of_order(:shallower_than(4)),
+    :out_of_order(:crosses(100)),
+    in_order(112, 115),
+  ]
+}
+
+test "a run that fails another test conflicts with none" {
+  expect judge_full_runs([100, 103, 6, 9, 9])[0] == in_order(100, 103)
+  expect judge_runs([100, 103, 6, 9, 9], [true, true, true, false])[0]
+    == :out_of_order(:deeper_than(3))
+}
+
 // With so few depths, blocks often tie.
 type FewDepths = Int where 0 <= it <= 7
 
@@ -52,18 +71,25 @@ test "exactly the runs that NOTES.md describes are in order" (
   var depths: List<Millimetres> = [first]
   for (_, bottom) in rest { depths.push(bottom) }
 
+  passes = List.filled_by(rest.size, run => passes_other_tests(depths, has_core, run))
   for run, order in judge_runs(depths, has_core) {
-    (top, bottom) = (depths[run], depths[run + 1])
-    var is_sound = top < bottom and not depths.any(depth => top < depth < bottom)
-    for other in 0..depths.size - 1 {
-      if other != run and depths[other] == top and depths[other + 1] == bottom { is_sound = false }
-      if has_core[other]
-          and depths[other] == depths[other + 1]
-          and [top, bottom].has(depths[other]) {
-        is_sound = false
-      }
+    var is_in_order = passes[run]
+    for other in 0..rest.size {
+      if passes[other] and (other - run) * (depths[other] - depths[run]) < 0 { is_in_order = false }
     }
 
-    expect (order is :in_order(_)) == is_sound
+    expect (order is :in_order(_)) == is_in_order
   }
+}
+
+fn passes_other_tests(depths: [Millimetres], has_core: [Bool], run: Int) -> Bool {
+  (top, bottom) = (depths[run], depths[run + 1])
+  for other in 0..depths.size - 1 {
+    if other != run and depths[other] == top and depths[other + 1] == bottom { return false }
+    if has_core[other] and depths[other] == depths[other + 1] and [top, bottom].has(depths[other]) {
+      return false
+    }
+  }
+
+  top < bottom and not depths.any(depth => top < depth < bottom)
 }

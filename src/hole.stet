@@ -1,6 +1,6 @@
 // Sorts a hole's blocks and pieces by where they lie in the boxes, and divides them into runs.
 import csv
-import ./block_order { Order, has_disorder, is_repeated, is_rising }
+import ./block_order { Order, has_disorder, is_repeated, is_rising, is_sound }
 import ./placement { Length, Millimetres }
 
 pub type BoxNumber = Int where it >= 0, "can't be negative"
@@ -76,6 +76,11 @@ pub fn Hole.new(blocks: [Block], take pieces: List<Piece>) -> Hole {
   // If two runs have the same depths, neither is corrected.
   claim every i, run in result.runs {
     if run.order is :in_order(_) { not is_repeated(depths, i) }
+  }
+
+  // Nor is either of two runs that pass the other tests, if the later one is shallower.
+  claim every i, run in result.runs {
+    if run.order is :in_order(_) { is_sound(depths, result.has_core(), i) }
   }
 
   // If core lies between two blocks at one depth, every run with a block at that depth is refused.

@@ -499,9 +499,10 @@ fn random_boxes(edit rng: random.Rng) -> Boxes {
       1 => position += 1
       2..=4 => {
         earlier = rng.choice(boxes.blocks)?.depth else depth
-        depth = match rng.below(12) {
+        depth = match rng.below(13) {
           0 => earlier
           1 => max(depth - 200, 0)
+          2 => depth / 2
           else => depth + 200 * (1 + rng.below(4))
         }
 
@@ -582,6 +583,8 @@ test "the made-up holes have every kind of case" {
     "no deeper",
     "would cross",
     "same depths",
+    "but shallower",
+    "but deeper",
     "before the first block",
     "after the last block",
     ",piece,10,",

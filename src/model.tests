@@ -24,7 +24,7 @@ pub data Boxes { blocks: List<BoxedBlock> = [], pieces: List<BoxedPiece> = [] }
 // `rows` is the table without its header.
 pub data Expected { rows: Text = "", log: List<Text> = [], exit_code: u8 = 0 }
 
-data Fault { name: Str, reason: Text }
+data Fault { name: Text, reason: Text }
 
 pub fn expected(boxes: Boxes, has_default_rule: Bool, least: Int, most: Int) -> Expected {
   var expected = Expected {}, corrected = 0, flagged = 0, lost = 0, expansion = 0
@@ -82,7 +82,30 @@ fn Boxes.after_block(self, number: Int) -> List<BoxedPiece> {
   @pieces.filter(piece => piece.blocks_before == number)
 }
 
+// Of the runs that one conflicts with, it names the shallowest later one, or else the deepest.
 fn Boxes.disorder(self, number: Int) -> Fault? {
+  if @other_disorder(number) is some(fault) { return fault }
+
+  var later = List<Int>(), earlier = List<Int>()
+  for other in 1..@blocks.size {
+    if @other_disorder(other) is not none { continue }
+    if other > number and @blocks[other].depth < @blocks[number].depth { later.push(other) }
+    if other < number and @blocks[other].depth > @blocks[number].depth { earlier.push(other) }
+  }
+
+  if later.min_by(other => @blocks[other].depth) is some(other) {
+    return out_of_order("run {other} is later in the boxes, but shallower")
+  }
+
+  other = try earlier.max_by(run => @blocks[run].depth)
+  out_of_order("run {other} is earlier in the boxes, but deeper")
+}
+
+fn out_of_order(reason: Str) -> Fault {
+  Fault { name: "blocks_out_of_order", reason: "blocks out of order: {reason}" }
+}
+
+fn Boxes.other_disorder(self, number: Int) -> Fault? {
   depths = @blocks.map(block => block.depth)
   (top, bottom) = (depths[number - 1], depths[number])
   var same_runs = 0
@@ -107,7 +130,7 @@ fn Boxes.disorder(self, number: Int) -> Fault? {
     return none
   }
 
-  Fault { name: "blocks_out_of_order", reason: "blocks out of order: {reason}" }
+  out_of_order(reason)
 }
 
 fn recovery_flag(measured: Int, length: Int, least: Int, most: Int) -> Fault? {
