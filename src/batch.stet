@@ -41,6 +41,11 @@ pub fn reconcile(
   claim before write(_, rows, _) { is_part(rows, hole, write.calls.size) }
   claim never uses Encoder.encode except [write]
 
+  // The depths never go back up the hole, either within a part or from one part to a later one.
+  claim before write(_, rows, _) {
+    goes_down(rows) and every write(_, earlier, _) returned _ { are_above(earlier, rows) }
+  }
+
   // A run whose blocks are out of order is reported, and so are pieces outside the blocks.
   claim if succeeds {
     every run in hole.runs {
@@ -83,6 +88,7 @@ pub fn reconcile(
   for at, run in hole.runs {
     invariant write.calls.size == at + 1
     invariant totals.has_sums_so_far()
+    invariant every write(_, earlier, _) returned _ { are_above_runs(earlier, hole, at) }
 
     write(edit encoder, reconcile_run(run, rulebook, limits, edit totals), add)
   }
@@ -172,6 +178,30 @@ spec fn is_part(rows: [Row], hole: Hole, part: Int) -> Bool {
   } else {
     are_stray_rows(rows, hole.after_blocks)
   }
+}
+
+spec fn goes_down(rows: [Row]) -> Bool {
+  (every row in rows { is_no_deeper(row.top_mm, row.bottom_mm) })
+    and every i in 1..rows.size { rows[i - 1].bottom_mm == rows[i].top_mm }
+}
+
+spec fn are_above(earlier: [Row], later: [Row]) -> Bool {
+  every a in earlier {
+    every b in later { is_no_deeper(a.bottom_mm, b.top_mm) }
+  }
+}
+
+// Whether these rows are above each run from index `first` on that will be corrected.
+spec fn are_above_runs(rows: [Row], hole: Hole, first: Int) -> Bool {
+  every i, run in hole.runs {
+    if i >= first and run.order is :in_order(span) {
+      every row in rows { is_no_deeper(row.bottom_mm, span.top) }
+    }
+  }
+}
+
+spec fn is_no_deeper(first: Int?, second: Int?) -> Bool {
+  if first is some(a) and second is some(b) { a <= b }
 }
 
 // Whether these totals have the lost core and expansion of all the runs' rows so far.
