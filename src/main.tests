@@ -18,6 +18,11 @@ const header =
 fn reconcile(blocks: Str, pieces: Str, more_arguments: Str = "", rules: Str = "site.rules") -> u8 {
   Fs.files["blocks"] = concat(["box,position_mm,depth_mm\n", blocks])
   Fs.files["pieces"] = concat(["box,position_mm,length_mm,rock\n", pieces])
+  reconcile_files(more_arguments, rules)
+}
+
+// Runs it on the files `blocks` and `pieces`, as they are.
+fn reconcile_files(more_arguments: Str = "", rules: Str = "site.rules") -> u8 {
   Env.arguments =
     "--rules testdata/{rules} --blocks blocks --pieces pieces {more_arguments}".words()
       .map(word => "{word}")
@@ -224,6 +229,19 @@ test "any other limit stops the command, and its option is named" {
 test "a faulty log stops the command before it writes anything" {
   expect reconcile("1,0,0\n1,900,1.5\n", "") == 2 and Stdout.out == ""
   expect Log.lines == ["reconcile: blocks: depth_mm: must be a whole number, on line 3"]
+}
+
+test "a degree sign from Excel's plain CSV is refused, with its line and what to do" {
+  Fs.files["blocks"] = concat(["box,position_mm,depth_mm\n", example_blocks])
+  Fs.files["pieces"] = concat([
+    "box,position_mm,length_mm,rock,notes\r\n1,40,620,SST,\r\n1,670,250,COAL,dips 30",
+    [0xb0],
+    "\r\n",
+  ])
+
+  expect reconcile_files() == 2 and Stdout.out == ""
+  expect Log.lines
+    == ["reconcile: pieces: it isn't UTF-8 text on line 3, so save the file as CSV UTF-8"]
 }
 
 test "a second file for an option is refused, and doesn't replace the first" {
