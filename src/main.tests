@@ -244,6 +244,26 @@ test "a degree sign from Excel's plain CSV is refused, with its line and what to
     == ["reconcile: pieces: it isn't UTF-8 text on line 3, so save the file as CSV UTF-8"]
 }
 
+// A stray byte, a character that's cut short, an overlong one, and half of a UTF-16 pair.
+const not_utf8: List<List<u8>> = [[0xb0], [0xe2, 0x82], [0xc0, 0x8a], [0xed, 0xa0, 0x80]]
+
+test "either log is refused at the first line that an editor shows with a bad byte" {
+  Fs.files["blocks"] = concat(["box,position_mm,depth_mm\n", example_blocks])
+  Fs.files["pieces"] = concat(["box,position_mm,length_mm,rock\n", example_pieces])
+
+  // These have good characters of each size, a blank line, and a cell that takes two lines.
+  lines = ["\u{feff}box,notes", "1,30° \u{fffd} \u{1faa8}", "", `2,"wet,`, `broken"`, "3,dry"]
+  (log, ending, bad) = (each("blocks", "pieces"), each("\n", "\r\n", "\r"), each(not_utf8))
+  line = each(1..=lines.size)
+  var bytes = concat([lines[..line].join(ending), bad])
+  for later in lines[line..] { bytes += concat([ending, bad, later]) }
+  Fs.files[log] = bytes
+
+  expect reconcile_files() == 2 and Stdout.out == ""
+  expect Log.lines
+    == ["reconcile: {log}: it isn't UTF-8 text on line {line}, so save the file as CSV UTF-8"]
+}
+
 test "a second file for an option is refused, and doesn't replace the first" {
   Fs.files["more_pieces"] = concat(["box,position_mm,length_mm,rock\n2,0,1000,SST\n"])
   expect reconcile("1,0,0\n2,0,1000\n3,0,2000\n", "1,0,1000,SST\n", "--pieces more_pieces") == 2
