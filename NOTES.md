@@ -1,12 +1,7 @@
 # Notes
 
 ## Open questions about the spec
-- **Should a log that isn't UTF-8 be read?** One `°` from Excel's plain CSV, even in a column that's
-  ignored, stops the command, and no line is named. Reading it would mean guessing its encoding.
-- **What becomes of a run on which the rules library crashes?** It's reported and left uncorrected,
-  since a guess would look like the site's own answer.
-- **What's the top of the first run?** Blocks mark the ends of runs, and coring seldom starts at the
-  surface. So the log of blocks has to begin with one for the depth where coring began.
+None.
 
 ## Rules that must always hold
 1. Every corrected piece lies between its run's top and bottom blocks, so no depth crosses a block.
@@ -23,6 +18,7 @@
 10. Corrected depths never go back up the hole, from the table's first row to its last.
 
 ## Other rules
+- The log of blocks begins with one for the depth where coring began, which is the first run's top.
 - A piece belongs to the run in which its upper end lies. One that starts exactly at a block's
   position comes after that block.
 - A run with no pieces is all lost core, and its recovery is 0%.
@@ -38,6 +34,10 @@
   names the shallowest later run that it conflicts with, or if there's none, the deepest earlier one.
 - Pieces before the first block or after the last are reported and left uncorrected.
 - Two pieces at one position, or any faulty row or rule, stop the command before it writes anything.
+- So does a log that isn't UTF-8, even in a column that's ignored. The message names the line of the
+  first bad byte, counting LF, CR LF or CR as a line's end, and says to save the file as CSV UTF-8.
+- A run on which the rules library crashes is reported and left uncorrected, since a guess would look
+  like the site's own answer.
 - The library is asked only about runs that are short, so an odd rock code in any other does no harm.
 - If a short run has both an odd rock code and a rock with no rule, the first of them decides its
   problem. A code with a zero byte in it comes before either, and has no rule even if `*` has one.

@@ -9,6 +9,30 @@ pub SamePosition is Shown {
   fn text(self) -> Text { "two pieces are in box {@box} at {@position_mm} mm" }
 }
 
+// `line` is that of the first byte that isn't UTF-8. Reading on would mean guessing the encoding.
+pub data NotUtf8 { line: Int }
+
+pub NotUtf8 is Shown {
+  fn text(self) -> Text {
+    "it isn't UTF-8 text on line {@line}, so save the file as CSV UTF-8"
+  }
+}
+
+pub fn as_text(bytes: [u8]) -> Str {
+  bytes.utf8() else fail NotUtf8 { line: first_bad_line(bytes) }
+}
+
+// A CR alone ends a line too, as it does in an editor, and in the plain CSV of Excel on old Macs.
+fn first_bad_line(bytes: [u8]) -> Int {
+  var at = 0, line = 1
+  while bytes.decode_char(at) is some((found, size)) {
+    at += size
+    if found == '\n' or (found == '\r' and bytes.get(at) != '\n') { line += 1 }
+  }
+
+  line
+}
+
 const options = csv.RecordOptions { trim_cells: true }
 
 pub fn read_blocks(text: Str) -> List<Block> {

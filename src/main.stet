@@ -30,8 +30,8 @@ Options is cli.Cli {
 type Failure { message: LogLine }
 
 fn read_log<T: Owned, E: Shown>(file: cli.File, parse: fn(Str) -> T fails E) -> T {
-  text = io.read_text(file.path())
-  parse(text) catch e {
+  bytes = io.read(file.path())
+  parse(logs.as_text(bytes)) catch e {
     fail Failure { message: "{file}: {system.unquoted_line("{e}")}" }
   }
 }
