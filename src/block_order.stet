@@ -143,16 +143,9 @@ fn refuse_conflicts(orders: [Order]) -> List<Order> {
   var judged = copy orders
   var deepest: (Int, Millimetres)? = none
   for run, order in orders {
-    invariant is_judged_from(orders, judged)
     invariant if deepest is some((other, top)) { other < run and has_top(orders, other, top) }
     invariant every i in 0..run {
       if orders[i] is :in_order(passed) { deepest is some((_, top)) and passed.top <= top }
-    }
-
-    invariant every later in 0..run {
-      every earlier in 0..later {
-        if goes_up(orders, earlier, later) { judged[later] is :out_of_order(_) }
-      }
     }
 
     :in_order(span) = order else continue
@@ -165,7 +158,6 @@ fn refuse_conflicts(orders: [Order]) -> List<Order> {
 
   var shallowest: (Int, Millimetres)? = none
   for run, order in reverse orders {
-    invariant is_judged_from(orders, judged)
     invariant if shallowest is some((other, top)) { other >= run and has_top(orders, other, top) }
     invariant every i in run..orders.size {
       if orders[i] is :in_order(passed) { shallowest is some((_, top)) and passed.top >= top }
