@@ -66,3 +66,22 @@ code=0
 grep -q 'corrected 20000 of 20000 runs' calm_err
 awk -F, 'NR > 1 && $1 % 100 != 0' calm_table > calm_rows
 awk -F, 'NR > 1 && $1 % 100 != 0' table | cmp calm_rows -
+
+# Expects this exit code of the hole with these two logs.
+expect_exit() {
+  code=0
+  "$PROGRAM" --rules rules --blocks "$2" --pieces "$3" --out table 2> err || code=$?
+  [ "$code" = "$1" ] || { echo "$2, $3: expected exit code $1, but got $code"; tail err; exit 1; }
+}
+
+# If the last run is at the surface, it conflicts with all but run 1, which crosses its blocks, and
+# run 19,999, which goes backward.
+awk -F, -v OFS=, '$1 == 20000 { $3 = 1 } $1 == 20001 { $3 = 2 } { print }' blocks > slipped
+expect_exit 1 slipped mended
+[ "$(grep -c 'run 20000 is later in the boxes, but shallower$' err)" = 19997 ]
+[ "$(grep -c ',,,,,blocks_out_of_order$' table)" = 500000 ]
+
+# A bad byte is found even at the very end.
+{ cat mended; printf '20000,9000,10,30\260\n'; } > latin
+expect_exit 2 blocks latin
+grep -q "latin: it isn't UTF-8 text on line 500002," err
