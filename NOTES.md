@@ -34,8 +34,9 @@ None.
   names the shallowest later run that it conflicts with, or if there's none, the deepest earlier one.
 - Pieces before the first block or after the last are reported and left uncorrected.
 - Two pieces at one position, or any faulty row or rule, stop the command before it writes anything.
-- So does a log that isn't UTF-8, even in a column that's ignored. The message names the line of the
-  first bad byte, counting LF, CR LF or CR as a line's end, and says to save the file as CSV UTF-8.
+- A byte that isn't UTF-8, even in a column that's ignored, stops the command with 2. The message
+  names the first one's line, counting LF, CR LF or CR as a line's end, and says to save the log as
+  CSV UTF-8.
 - A run on which the rules library crashes is reported and left uncorrected, since a guess would look
   like the site's own answer.
 - The library is asked only about runs that are short, so an odd rock code in any other does no harm.

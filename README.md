@@ -66,11 +66,12 @@ is given. They hold whatever the library answers, for a batch that runs to its e
 - The batch works through all the blocks and pieces that were read. No two pieces share a position.
 - Each pair of blocks that are neighbours in the boxes makes a run. Every piece is kept once, in box
   order, in the run that it lies in. A piece is called outside the blocks only if it is.
-- A run's blocks count as out of order just if the bottom one is no deeper than the top, another
-  block's depth is between them, another run has the same depths, or a run that holds a piece has one
-  of its depths on both blocks. Or else it's one of two runs that pass those tests, of which the later
-  is shallower, and the run that it's given as its reason is such another. So blocks that only get
-  deeper spoil no run, and each corrected run is wholly below the ones before it.
+- A run's blocks count as out of order just if one of these is true, so blocks that only get deeper
+  spoil no run.
+  - The bottom one is no deeper than the top, another block's depth is between them, or another run
+    has the same depths.
+  - One of them has a depth that's on both blocks of a run that holds a piece.
+  - The run passes those tests, and so does another that's earlier and deeper, or later and shallower.
 
 **Each run**
 - Every corrected piece lies between its run's blocks. The pieces keep their order and never overlap.
@@ -81,15 +82,20 @@ is given. They hold whatever the library answers, for a batch that runs to its e
 - The library is asked only about short runs, with their own rocks and shortfall. If an answer comes
   back, the run is corrected. Its pieces keep their measured lengths, each has the lost core above it
   that the library gave, and the rest is at the bottom.
+- A corrected run is flagged just when its recovery is outside the limits, as low or high, on every
+  one of its rows. An uncorrected run never is. The limits have no part in placing the pieces.
 
 **The table and the reports**
 - Every piece has exactly one row, in box order, with its own measurements. A corrected piece's row
   has its own depths and expansion, and an uncorrected one's has none.
 - A corrected run's rows go from its top block to its bottom one, with no gap and no overlap.
-- Each run that's left uncorrected gets one report, and no other run gets any. Pieces outside the
-  blocks are reported too.
-- The totals count every run once, and their lost core and expansion are the sums of the table's.
-- Once the table is complete, the exit code is 0 if nothing was left uncorrected, and 1 otherwise.
+- Corrected depths never go back up the hole, from the table's first row to its last.
+- Each run that's left uncorrected or flagged gets one report, and no other run gets any. Pieces
+  outside the blocks are reported too.
+- The totals count every run once, as corrected or not, and count the flagged ones. Their lost core
+  and expansion are the sums of the table's.
+- Once the table is complete, the exit code is 0 if nothing was left uncorrected or flagged, and 1
+  otherwise.
 
 It's also proved that a batch gives up just if the table can't be written, if the rules' checksum has
 changed, or if two tries in a row to get that checksum fail. It exits with 2 then. It isn't proved
@@ -104,9 +110,12 @@ with the first. It has 32 bits, so it notices an edit, but not a file that was c
 - That a good answer does come back from the library's process, and that after a crash the rules are
   loaded again. test/crash.sh and test/large.sh crash the real library.
 - Opening the right files and parsing their CSV, and writing the rows as CSV to the output.
+- Reading the two limits from the command line, and their defaults.
+- Finding the line of a byte that isn't UTF-8.
 - That sound input is accepted, so that the batch begins at all.
 - That `--out` is saved whole or not at all, and can't name an input.
-- The words and numbers that are printed in the reports and the summary, and the `problem` names.
+- The words and numbers that are printed in the reports and the summary, and the `problem` names of
+  uncorrected pieces.
 
 src/model.tests is a plain version of the whole command. On generated holes, the table, the reports
 and the exit code have to match it exactly. A hole of 500,000 pieces with 200 crashes takes about 4
