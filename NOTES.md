@@ -12,10 +12,14 @@ None.
 6. A crash of the rules library costs only the run that it crashed on. The batch goes on, with the
    same rules.
 7. Every measured piece is in the output exactly once, corrected or not.
-8. A corrected run is flagged just when its recovery is outside the limits, and the limits never
-   change a depth.
+8. A corrected run is flagged just when its recovery is outside the limits, or it's short and has no
+   open place. The limits never change a depth.
 9. The command exits with 0 only if nothing was left uncorrected or flagged.
 10. Corrected depths never go back up the hole, from the table's first row to its last.
+11. Lost core never lies between two pieces that fit, except at the bottom of a flagged run.
+12. In a corrected run, every place has at least the loss that was logged there.
+13. Logging a piece as two that fit, with the same rock, run, total length and outer marks, changes
+    no other row of the table.
 
 ## Other rules
 - The log of blocks begins with one for the depth where coring began, which is the first run's top.
@@ -39,7 +43,15 @@ None.
   CSV UTF-8.
 - A run on which the rules library crashes is reported and left uncorrected, since a guess would look
   like the site's own answer.
-- The library is asked only about runs that are short, so an odd rock code in any other does no harm.
+- The library is asked only about runs that are short of more than their logged loss, and whose marks
+  can be true, so an odd rock code in any other does no harm. It's asked even if the run has no open
+  place, so there an odd code or a missing rule leaves the run uncorrected, and not flagged.
+- A mark of `fits` closes its places even on the hole's first piece, which has no piece before it.
+- A run with no pieces has one place, its bottom, which is closed if the next piece fits.
+- A logged loss of 0 is the same as no mark. Loss that's logged on a piece outside the blocks is
+  ignored.
+- A run that isn't short, and logs loss at a closed place, is reported for that place and not for the
+  two lengths.
 - If a short run has both an odd rock code and a rock with no rule, the first of them decides its
   problem. A code with a zero byte in it comes before either, and has no rule even if `*` has one.
 - When loss is shared out or pieces shrink, each running total is rounded down to a millimetre.
