@@ -5,10 +5,39 @@ import ./placement { Length, Millimetres }
 
 pub type BoxNumber = Int where it >= 0, "can't be negative"
 
+// Whether a piece's upper end fits the piece before it in the boxes. A Bool would also be read from
+// such words as "true" and "1".
+pub type Fit = yes | no
+
+pub Fit is Shown {
+  fn text(self) -> Text { "{@name}" }
+}
+
+pub Fit is FromText {
+  misfit = "must be yes, y, no or n"
+
+  fn read(text: Str) -> Fit? {
+    match text.lower_ascii() {
+      "yes" | "y" => :yes
+      "no" | "n" => :no
+      else => none
+    }
+  }
+}
+
 // `position_mm` is the distance from the start of the box, along its rows. A piece's is that of its
 // upper end.
 pub data Block { box: BoxNumber, position_mm: Millimetres, depth_mm: Millimetres }
-pub data Piece { box: BoxNumber, position_mm: Millimetres, length_mm: Length, rock: Text }
+
+pub data Piece {
+  box: BoxNumber,
+  position_mm: Millimetres,
+  length_mm: Length,
+  rock: Text,
+  fits: Fit? = none,
+  lost_above_mm: Millimetres? = none,
+  lost_below_mm: Millimetres? = none,
+}
 
 pub Block is csv.Csv
 pub Piece is csv.Csv

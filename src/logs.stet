@@ -18,6 +18,15 @@ pub NotUtf8 is Shown {
   }
 }
 
+// Such a column would be ignored like any other that's unknown, and its marks with it.
+pub data MiscasedHeading { heading: Text, line: Int }
+
+pub MiscasedHeading is Shown {
+  fn text(self) -> Text {
+    "{@heading}: this heading must be {@heading.lower_ascii()}, on line {@line}"
+  }
+}
+
 pub fn as_text(bytes: [u8]) -> Str {
   bytes.utf8() else fail NotUtf8 { line: first_bad_line(bytes) }
 }
@@ -33,7 +42,8 @@ fn first_bad_line(bytes: [u8]) -> Int {
   line
 }
 
-const options = csv.RecordOptions { trim_cells: true }
+const mark_columns: [Str] = ["fits", "lost_above_mm", "lost_below_mm"]
+const options = csv.RecordOptions { trim_cells: true, allow_missing: mark_columns }
 
 pub fn read_blocks(text: Str) -> List<Block> {
   // Every row that the CSV reader gives is kept as it is.
@@ -58,6 +68,7 @@ pub fn read_pieces(text: Str) -> List<Piece> {
     }
   }
 
+  refuse_miscased_headings(text)
   pieces = csv.decode<Piece>(text, ',', options)
   var taken = Set<(Int, Int)>()
   for piece in pieces {
@@ -69,4 +80,14 @@ pub fn read_pieces(text: Str) -> List<Piece> {
   }
 
   pieces
+}
+
+fn refuse_miscased_headings(text: Str) {
+  reader = csv.named_reader(text, ',')
+  for name in reader.names {
+    heading = name.trim()
+    if mark_columns.any(column => heading != column and heading.equals_no_case_ascii(column)) {
+      fail MiscasedHeading { heading, line: reader.line }
+    }
+  }
 }

@@ -35,3 +35,43 @@ expect refusal("{header}1,0,5\n")
   == "a row has a different number of cells than the header, on line 2"
 
 expect refusal("{header}1,70,5,SST\n2,70,5,SST\n1,70,9,SH\n") == "two pieces are in box 1 at 70 mm"
+
+// A log of one piece, with one more column.
+fn with_column(heading: Str, cell: Str) -> Text {
+  "box,position_mm,length_mm,rock,{heading}\n1,0,5,SST,{cell}\n"
+}
+
+test "a fit is yes or no, in either case, and an empty cell is no mark" {
+  fits = ["yes", "Y", " yEs ", "no", "N", "No", ""].map(
+    cell => read_pieces(with_column("fits", cell))[0].fits
+  )
+  expect fits == [:yes, :yes, :yes, :no, :no, :no, none]
+}
+
+test "a log may have either column of loss without the other" {
+  above = read_pieces(with_column("lost_above_mm", "2147483647"))[0]
+  expect above.lost_above_mm == 2_147_483_647 and above.lost_below_mm is none
+  below = read_pieces(with_column("lost_below_mm", "0"))[0]
+  expect below.lost_above_mm is none and below.lost_below_mm == 0
+}
+
+expect refusal(with_column("fits", each("maybe", "true", "1", "0", "ye", "x")))
+  == "fits: must be yes, y, no or n, on line 2"
+
+test "any other loss is refused" {
+  column = each("lost_above_mm", "lost_below_mm")
+  expect refusal(with_column(column, each("-1", "2147483648")))
+    == "{column}: must be from 0 to 2,147,483,647, on line 2"
+  expect refusal(with_column(column, each("2.5", "5mm", "yes")))
+    == "{column}: must be a whole number, on line 2"
+}
+
+test "a mark's heading in another case is refused, even with no marks under it" {
+  (heading, space) = (each("Fits", "FITS", "Lost_above_mm", "lost_below_MM"), each("", " "))
+  refused = "{heading}: this heading must be {heading.lower_ascii()}, on line"
+  expect refusal(with_column("{space}{heading}{space}", "")) == "{refused} 1"
+  expect refusal("\u{feff}{heading},{heading.lower_ascii()},{header}") == "{refused} 1"
+  expect refusal("\n\n{heading},{header}") == "{refused} 3"
+}
+
+expect refusal(with_column(each("Fit", "Fits?", "Rock"), "maybe")) == "accepted"

@@ -412,6 +412,27 @@ test "rules that come back different after such a crash still stop the batch"
   ]
 }
 
+// Runs the command on a log of pieces that has these columns of marks.
+fn reconcile_marked(blocks: Str, columns: Str, pieces: Str, more_arguments: Str = "") -> u8 {
+  Fs.files["blocks"] = concat(["box,position_mm,depth_mm\n", blocks])
+  Fs.files["pieces"] = concat(["box,position_mm,length_mm,rock,{columns}\n", pieces])
+  reconcile_files(more_arguments)
+}
+
+test "a faulty mark stops the command before it writes anything" {
+  expect reconcile_marked("1,0,12000\n2,0,13500\n", "fits", "1,0,620,SST,\n1,620,700,SST,maybe\n")
+    == 2
+  expect Stdout.out == ""
+  expect Log.lines == ["reconcile: pieces: fits: must be yes, y, no or n, on line 3"]
+}
+
+test "a mark's heading in another case stops the command before it writes anything" {
+  expect reconcile_marked("1,0,12000\n2,0,13500\n", "Fits", "1,0,620,SST,\n1,620,700,SST,yes\n")
+    == 2
+  expect Stdout.out == ""
+  expect Log.lines == ["reconcile: pieces: Fits: this heading must be fits, on line 1"]
+}
+
 // What a geologist finds next in the boxes. A block's depth is a step from the one before.
 type Found = block(Step) | piece(ShortLength, Rock)
 type Step = Int where -10 <= it <= 60
