@@ -275,6 +275,8 @@ fn explain(run: Run, problem: Problem) -> LogLine {
       "blocks out of order: run {number} is earlier in the boxes, but deeper"
     :out_of_order(:deeper_than(number)) =>
       "blocks out of order: run {number} is later in the boxes, but shallower"
+    :marks_conflict(:too_much(logged, shortfall)) =>
+      "marks conflict: {logged} mm of loss is logged, but the shortfall is {shortfall} mm"
     :no_rule(rock) => "there's no rule for the rock code {quoted_line(rock)}"
     :library_failed => "the rules library failed on the rock codes {rock_codes(run)}"
   }

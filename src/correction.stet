@@ -1,10 +1,16 @@
 // Corrects one run, or says why it can't be corrected.
 import ./block_order { Disorder }
 import ./hole { Run }
+import ./marks { Conflict }
 import ./placement { Millimetres, Placement, is_fair_share }
 import ./rulebook { Advice, Rulebook }
 
-pub type Problem = out_of_order(Disorder) | no_rule(Text) | library_failed
+pub type Problem =
+  | out_of_order(Disorder)
+  | marks_conflict(Conflict)
+  | no_rule(Text)
+  | library_failed
+
 pub type Outcome = corrected(Placement) | uncorrected(Problem)
 
 pub fn correct(run: Run, rulebook: Rulebook) -> Outcome {
@@ -56,11 +62,25 @@ pub fn correct(run: Run, rulebook: Rulebook) -> Outcome {
 
   lengths: List<Millimetres> = run.pieces.map(piece => piece.length_mm)
   shortfall = span.length() - lengths.sum()
+  if marks.conflict(run, max(shortfall, 0)) is some(conflict) {
+    return :uncorrected(:marks_conflict(conflict))
+  }
+
   if shortfall <= 0 { return :corrected(Placement.squeeze(span, lengths)) }
 
-  match rulebook.advise(run.pieces.map(piece => piece.rock), shortfall) {
-    // The last gap needn't be passed, since all that's left over goes to the bottom.
-    :gaps(gaps) => :corrected(Placement.stack(span, lengths, gaps[..lengths.size]))
+  rocks = run.pieces.map(piece => piece.rock)
+  rest = shortfall - marks.logged_mm(run)
+  advice: Advice = if rest > 0 {
+    rulebook.advise(rocks, rest)
+  } else {
+    :gaps(List.filled(rocks.size + 1, 0))
+  }
+
+  match advice {
+    :gaps(gaps) => {
+      lost = marks.losses(run, gaps, rest)
+      :corrected(Placement.stack(span, lengths, lost[..lengths.size]))
+    }
     :no_rule(rock) => :uncorrected(:no_rule(rock))
     :library_failed => :uncorrected(:library_failed)
   }

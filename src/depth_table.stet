@@ -2,6 +2,7 @@
 import csv
 import ./correction { Outcome, Problem }
 import ./hole { Piece, Run }
+import ./marks
 import ./placement { Placed, Placement, Span }
 import ./recovery { Flag }
 
@@ -153,7 +154,7 @@ fn corrected_rows(run: Run, placement: Placement, flag: Flag?) -> List<Row> {
     invariant every i, row in piece_rows(rows) { is_placed_at(row, placement.pieces[i]) }
 
     if placed.lost_above > 0 {
-      rows.push(lost_row(run.number, placed.lost_above, placed.top, problem))
+      rows.push(lost_row(run, at, placed.lost_above, placed.top, problem))
     }
 
     piece = run.pieces[at]
@@ -168,14 +169,23 @@ fn corrected_rows(run: Run, placement: Placement, flag: Flag?) -> List<Row> {
   }
 
   if placement.lost_below > 0 {
-    rows.push(lost_row(run.number, placement.lost_below, placement.span.bottom, problem))
+    rows.push(lost_row(run, run.pieces.size, placement.lost_below, placement.span.bottom, problem))
   }
 
   rows
 }
 
-fn lost_row(run: Int, length: Int, bottom: Int, problem: Text?) -> Row {
-  Row { run, kind: :lost, top_mm: bottom - length, bottom_mm: bottom, length_mm: length, problem }
+fn lost_row(run: Run, place: Int, length: Int, bottom: Int, problem: Text?) -> Row {
+  logged_loss = marks.logged_at(run, place)
+  Row {
+    run: run.number,
+    kind: :lost,
+    measured_mm: if logged_loss > 0 { logged_loss } else { none },
+    top_mm: bottom - length,
+    bottom_mm: bottom,
+    length_mm: length,
+    problem,
+  }
 }
 
 fn uncorrected_rows(run: Int?, pieces: [Piece], problem: Str) -> List<Row> {
@@ -194,9 +204,10 @@ fn measured_row(run: Int?, kind: Kind, piece: Piece) -> Row {
 }
 
 table problem_name(problem: Problem) -> Str {
-  :out_of_order(_) => "blocks_out_of_order"
-  :no_rule(_)      => "no_rule"
-  :library_failed  => "library_failed"
+  :out_of_order(_)   => "blocks_out_of_order"
+  :marks_conflict(_) => "marks_conflict"
+  :no_rule(_)        => "no_rule"
+  :library_failed    => "library_failed"
 }
 
 // Turns rows into CSV, a few at a time. The first text that it returns begins with the header.

@@ -433,6 +433,57 @@ test "a mark's heading in another case stops the command before it writes anythi
   expect Log.lines == ["reconcile: pieces: Fits: this heading must be fits, on line 1"]
 }
 
+const all_marks = "fits,lost_above_mm,lost_below_mm"
+
+test "logged loss goes where it was logged, and the rules share out any that's left" {
+  pieces = """
+    1,0,600,SST,,50,30
+    1,600,250,COAL,,40,
+    1,850,390,GR,,0,
+    2,0,700,SST?,,,
+    2,700,600,SH,,,200
+    """
+  expect reconcile_marked("1,0,20000\n2,0,21500\n3,0,23000\n", all_marks, pieces) == 0
+  expect Stdout.out == header + """
+    1,lost,,,,50,20000,20050,50,,
+    1,piece,1,0,SST,600,20050,20650,600,0,
+    1,lost,,,,70,20650,20800,150,,
+    1,piece,1,600,COAL,250,20800,21050,250,0,
+    1,lost,,,,,21050,21110,60,,
+    1,piece,1,850,GR,390,21110,21500,390,0,
+    2,piece,2,0,SST?,700,21500,22200,700,0,
+    2,piece,2,700,SH,600,22200,22800,600,0,
+    2,lost,,,,200,22800,23000,200,,
+
+    """
+  expect LostCore.place.calls.size == 1
+}
+
+test "recovery doesn't count logged loss" {
+  expect reconcile_marked("1,0,0\n2,0,1000\n", "lost_above_mm", "1,0,400,SST,600\n") == 1
+  expect Stdout.out
+    == header
+      + "1,lost,,,,600,0,600,600,,low_recovery\n1,piece,1,0,SST,400,600,1000,400,0,low_recovery\n"
+}
+
+test "a run can't log more loss than it's short of, and the rules aren't asked about it" {
+  (length, shortfall) = each((700, 300), (1000, 0), (1100, 0))
+  (above, below) = each((1, shortfall), (2_147_483_647, 2_147_483_647))
+  expect reconcile_marked("1,0,0\n2,0,1000\n", all_marks, "1,0,{length},SST,,{above},{below}\n")
+    == 1
+  expect Stdout.out == header + "1,uncorrected,1,0,SST,{length},,,,,marks_conflict\n"
+  expect Log.lines == [
+    "reconcile: not corrected: run 1 (box 1, 0 to 1000 mm): marks conflict: {above + below} mm of loss is logged, but the shortfall is {shortfall} mm",
+    "reconcile: corrected 0 of 1 runs, with 0 mm of lost core and 0 mm of expansion",
+  ]
+  expect LostCore.place never called
+}
+
+test "blocks that are out of order come before a conflict of marks" {
+  expect reconcile_marked("1,0,1000\n2,0,0\n", all_marks, "1,0,700,SST,yes,5000,\n") == 1
+  expect Stdout.out == header + "1,uncorrected,1,0,SST,700,,,,,blocks_out_of_order\n"
+}
+
 // What a geologist finds next in the boxes. A block's depth is a step from the one before.
 type Found = block(Step) | piece(ShortLength, Rock)
 type Step = Int where -10 <= it <= 60
