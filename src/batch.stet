@@ -275,6 +275,8 @@ fn explain(run: Run, problem: Problem) -> LogLine {
       "blocks out of order: run {number} is earlier in the boxes, but deeper"
     :out_of_order(:deeper_than(number)) =>
       "blocks out of order: run {number} is later in the boxes, but shallower"
+    :marks_conflict(:at_closed_place(piece)) =>
+      "marks conflict: the piece in box {piece.box} at {piece.position_mm} mm logs loss at a fit"
     :marks_conflict(:too_much(logged, shortfall)) =>
       "marks conflict: {logged} mm of loss is logged, but the shortfall is {shortfall} mm"
     :no_rule(rock) => "there's no rule for the rock code {quoted_line(rock)}"

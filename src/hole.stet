@@ -52,6 +52,7 @@ pub type Run {
   pub readonly bottom: Block,
   pub readonly order: Order,
   pub readonly pieces: List<Piece>,
+  pub readonly next_fits: Bool,  // Whether the next piece in the boxes is marked as fitting.
 }
   // A run that will be corrected has its own blocks' depths.
   claim if @order is :in_order(span) {
@@ -210,6 +211,7 @@ fn divide(blocks: [Block], pieces: [Piece]) -> Hole {
       bottom,
       order,
       pieces: copy pieces[cuts[at]..cuts[at + 1]],
+      next_fits: pieces.get(cuts[at + 1])?.fits == :yes,
     })
   }
 

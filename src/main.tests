@@ -484,6 +484,77 @@ test "blocks that are out of order come before a conflict of marks" {
   expect Stdout.out == header + "1,uncorrected,1,0,SST,700,,,,,blocks_out_of_order\n"
 }
 
+test "loss at a closed place moves to the nearest open one" {
+  pieces = """
+    1,0,300,SST,
+    1,300,900,COAL,yes
+    1,1200,120,SH,
+    2,0,600,SST,
+    2,600,600,CLAY,yes
+    2,1200,100,GR,
+    """
+  expect reconcile_marked("1,0,10000\n2,0,11500\n3,0,13000\n", "fits", pieces) == 0
+  expect Stdout.out == header + """
+    1,lost,,,,,10000,10080,80,,
+    1,piece,1,0,SST,300,10080,10380,300,0,
+    1,piece,1,300,COAL,900,10380,11280,900,0,
+    1,lost,,,,,11280,11340,60,,
+    1,piece,1,1200,SH,120,11340,11460,120,0,
+    1,lost,,,,,11460,11500,40,,
+    2,piece,2,0,SST,600,11500,12100,600,0,
+    2,piece,2,600,CLAY,600,12100,12700,600,0,
+    2,lost,,,,,12700,12900,200,,
+    2,piece,2,1200,GR,100,12900,13000,100,0,
+
+    """
+}
+
+test "a fit across a block closes the place on each side of it" {
+  pieces = "1,0,500,GR,\n1,500,900,SST,\n2,0,400,CLAY,yes\n2,400,1020,GR,\n"
+  expect reconcile_marked("1,0,30000\n2,0,31500\n3,0,33000\n", "fits", pieces) == 0
+  expect Stdout.out == header + """
+    1,piece,1,0,GR,500,30000,30500,500,0,
+    1,lost,,,,,30500,30600,100,,
+    1,piece,1,500,SST,900,30600,31500,900,0,
+    2,piece,2,0,CLAY,400,31500,31900,400,0,
+    2,lost,,,,,31900,31980,80,,
+    2,piece,2,400,GR,1020,31980,33000,1020,0,
+
+    """
+}
+
+test "the piece that closes a run's bottom may be outside the blocks, uncorrected or runs away" {
+  blocks = "1,0,0\n2,0,1000\n" + each("", "4,0,5000\n5,0,3000\n", "2,5,2000\n2,9,3000\n4,0,3100\n")
+  expect reconcile_marked(blocks, "fits", "1,0,900,SST,\n3,0,100,SST,y\n") == 1
+  expect Stdout.out.starts_with(header + "1,lost,,,,,0,100,100,,\n1,piece,1,0,SST,900,100,1000,")
+}
+
+test "runs whose marks can't be true are reported, and the batch goes on" {
+  blocks = "1,0,50000\n2,0,51500\n3,0,53000\n4,0,54500\n5,0,56000\n"
+  pieces = "1,0,1300,SST,,,201\n2,0,1400,SST,,,50\n3,0,1400,SST,yes,,\n4,0,1550,SH,,10,\n"
+  expect reconcile_marked(blocks, all_marks, pieces) == 1
+  expect Stdout.out == header + """
+    1,uncorrected,1,0,SST,1300,,,,,marks_conflict
+    2,uncorrected,2,0,SST,1400,,,,,marks_conflict
+    3,piece,3,0,SST,1400,53000,54400,1400,0,
+    3,lost,,,,,54400,54500,100,,
+    4,uncorrected,4,0,SH,1550,,,,,marks_conflict
+
+    """
+  expect Log.lines == [
+    "reconcile: not corrected: run 1 (box 1, 50000 to 51500 mm): marks conflict: 201 mm of loss is logged, but the shortfall is 200 mm",
+    "reconcile: not corrected: run 2 (box 2, 51500 to 53000 mm): marks conflict: the piece in box 2 at 0 mm logs loss at a fit",
+    "reconcile: not corrected: run 4 (box 4, 54500 to 56000 mm): marks conflict: 10 mm of loss is logged, but the shortfall is 0 mm",
+    "reconcile: corrected 1 of 4 runs, with 100 mm of lost core and 0 mm of expansion",
+  ]
+}
+
+test "the first piece that logs loss at a closed place is named, even if too much is logged" {
+  pieces = "1,0,300,SST,y,0,0\n1,300,300,SST,y,,900\n1,600,300,SST,y,5,\n"
+  expect reconcile_marked("1,0,0\n2,0,{each(800, 1000)}\n", all_marks, pieces) == 1
+  expect Log.lines[0].ends_with("the piece in box 1 at 300 mm logs loss at a fit")
+}
+
 // What a geologist finds next in the boxes. A block's depth is a step from the one before.
 type Found = block(Step) | piece(ShortLength, Rock)
 type Step = Int where -10 <= it <= 60

@@ -1,10 +1,16 @@
 // Applies the geologist's marks to a run's lost core. A run of n pieces has n + 1 places for loss:
 // place i is above piece i, and place n is at the bottom.
-import ./hole { Run }
+import ./hole { Piece, Run }
 import ./placement { Millimetres }
 
 // Why a run's marks can't be true.
-pub type Conflict = too_much(logged: Int, shortfall: Int)
+pub type Conflict =
+  | at_closed_place(Piece)  // This is the first piece that logs loss at one.
+  | too_much(logged: Int, shortfall: Int)
+
+fn is_closed(run: Run, place: Int) -> Bool {
+  if place < run.pieces.size { run.pieces[place].fits == :yes } else { run.next_fits }
+}
 
 pub fn logged_at(run: Run, place: Int) -> Int {
   (run.pieces.get(place - 1)?.lost_below_mm else 0) + (run.pieces.get(place)?.lost_above_mm else 0)
@@ -16,6 +22,13 @@ pub fn logged_mm(run: Run) -> Int {
 
 // `shortfall` is 0 unless the run is short.
 pub fn conflict(run: Run, shortfall: Int) -> Conflict? {
+  for at, piece in run.pieces {
+    if ((piece.lost_above_mm else 0) > 0 and is_closed(run, at))
+        or ((piece.lost_below_mm else 0) > 0 and is_closed(run, at + 1)) {
+      return :at_closed_place(piece)
+    }
+  }
+
   logged = logged_mm(run)
   if logged > shortfall { :too_much(logged, shortfall) } else { none }
 }
@@ -24,8 +37,29 @@ pub fn conflict(run: Run, shortfall: Int) -> Conflict? {
 // of the shortfall that wasn't logged.
 pub fn losses(run: Run, gaps: [Millimetres], rest: Millimetres) -> List<Millimetres> {
   // The last gap needn't be read, since all that's left over goes to the bottom.
-  var lost = copy gaps[..run.pieces.size]
-  lost.push(rest - lost.sum())
-  for place in 0..lost.size { lost[place] += logged_at(run, place) }
+  var shares = copy gaps[..run.pieces.size]
+  shares.push(rest - shares.sum())
+
+  var lost: List<Millimetres> = List.filled_by(shares.size, place => logged_at(run, place))
+  for place, destination in destinations(run) { lost[destination] += shares[place] }
   lost
+}
+
+// Returns the nearest open place to each place, or the bottom if none is open.
+fn destinations(run: Run) -> List<Int> {
+  var core_above: List<Int> = [0]
+  for at, piece in run.pieces { core_above.push(core_above[at] + piece.length_mm) }
+
+  places = List.filled_by(core_above.size, place => place)
+  open = places.filter(place => not is_closed(run, place))
+  places.map(place => nearest(open, place, core_above) else run.pieces.size)
+}
+
+// `open` is in order. A tie goes to the deeper place.
+fn nearest(open: [Int], place: Int, core_above: [Int]) -> Int? {
+  at = open.partition_point(other => other < place)
+  above = open.get(at - 1) else return open.get(at)
+  below = open.get(at) else return above
+  (up, down) = (core_above[place] - core_above[above], core_above[below] - core_above[place])
+  if up < down { above } else { below }
 }
