@@ -68,7 +68,7 @@ pub fn correct(run: Run, rulebook: Rulebook) -> Outcome {
 
   if shortfall <= 0 { return :corrected(Placement.squeeze(span, lengths)) }
 
-  rocks = run.pieces.map(piece => piece.rock)
+  rocks = marks.sticks(run).map(first => run.pieces[first].rock)
   rest = shortfall - marks.logged_mm(run)
   advice: Advice = if rest > 0 {
     rulebook.advise(rocks, rest)
@@ -78,7 +78,8 @@ pub fn correct(run: Run, rulebook: Rulebook) -> Outcome {
 
   match advice {
     :gaps(gaps) => {
-      lost = marks.losses(run, gaps, rest)
+      // The last gap needn't be passed, since all that's left over goes to the bottom.
+      lost = marks.losses(run, gaps[..rocks.size], rest)
       :corrected(Placement.stack(span, lengths, lost[..lengths.size]))
     }
     :no_rule(rock) => :uncorrected(:no_rule(rock))

@@ -555,6 +555,45 @@ test "the first piece that logs loss at a closed place is named, even if too muc
   expect Log.lines[0].ends_with("the piece in box 1 at 300 mm logs loss at a fit")
 }
 
+test "pieces of one rock that fit take one share" {
+  pieces = """
+    1,0,400,SST,
+    1,400,400,SST,yes
+    1,800,400,sst,Y
+    1,1200,400,SST,YES
+    1,1600,400,SST,y
+    1,2000,400,COAL,no
+    1,2400,300,SH,N
+    """
+  expect reconcile_marked("1,0,100000\n2,0,103000\n", "fits", pieces) == 0
+  expect Stdout.out == header + """
+    1,piece,1,0,SST,400,100000,100400,400,0,
+    1,piece,1,400,SST,400,100400,100800,400,0,
+    1,piece,1,800,sst,400,100800,101200,400,0,
+    1,piece,1,1200,SST,400,101200,101600,400,0,
+    1,piece,1,1600,SST,400,101600,102000,400,0,
+    1,lost,,,,,102000,102133,133,,
+    1,piece,1,2000,COAL,400,102133,102533,400,0,
+    1,lost,,,,,102533,102633,100,,
+    1,piece,1,2400,SH,300,102633,102933,300,0,
+    1,lost,,,,,102933,103000,67,,
+
+    """
+}
+
+test "pieces of one rock that fit have one maximum" {
+  pieces = "1,0,200,SH,\n1,200,200,SH,y\n1,400,200,GR,\n"
+  expect reconcile_marked("1,0,0\n2,0,1000\n", "fits", pieces) == 0
+  expect Stdout.out == header + """
+    1,piece,1,0,SH,200,0,200,200,0,
+    1,piece,1,200,SH,200,200,400,200,0,
+    1,lost,,,,,400,550,150,,
+    1,piece,1,400,GR,200,550,750,200,0,
+    1,lost,,,,,750,1000,250,,
+
+    """
+}
+
 // What a geologist finds next in the boxes. A block's depth is a step from the one before.
 type Found = block(Step) | piece(ShortLength, Rock)
 type Step = Int where -10 <= it <= 60

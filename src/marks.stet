@@ -33,15 +33,25 @@ pub fn conflict(run: Run, shortfall: Int) -> Conflict? {
   if logged > shortfall { :too_much(logged, shortfall) } else { none }
 }
 
-// Returns the lost core at each place. `gaps` is how the rules share out `rest`, which is the part
-// of the shortfall that wasn't logged.
-pub fn losses(run: Run, gaps: [Millimetres], rest: Millimetres) -> List<Millimetres> {
-  // The last gap needn't be read, since all that's left over goes to the bottom.
-  var shares = copy gaps[..run.pieces.size]
-  shares.push(rest - shares.sum())
+// To the rules, neighbours that fit and have the same rock code are one piece, which is called a
+// stick here. Returns the index of each stick's first piece.
+pub fn sticks(run: Run) -> List<Int> {
+  List
+    .filled_by(run.pieces.size, at => at)
+    .filter(at => { at == 0 or not continues(run.pieces[at], run.pieces[at - 1]) })
+}
 
-  var lost: List<Millimetres> = List.filled_by(shares.size, place => logged_at(run, place))
-  for place, destination in destinations(run) { lost[destination] += shares[place] }
+fn continues(piece: Piece, before: Piece) -> Bool {
+  piece.fits == :yes and piece.rock.equals_no_case_ascii(before.rock)
+}
+
+// Returns the lost core at each place. `rest` is the part of the shortfall that wasn't logged, and
+// the rules put `gaps[i]` of it above stick i. All that's left over goes to the bottom.
+pub fn losses(run: Run, gaps: [Millimetres], rest: Millimetres) -> List<Millimetres> {
+  destination = destinations(run)
+  var lost: List<Millimetres> = List.filled_by(destination.size, place => logged_at(run, place))
+  for stick, place in sticks(run) { lost[destination[place]] += gaps[stick] }
+  lost[destination[run.pieces.size]] += rest - gaps.sum()
   lost
 }
 
