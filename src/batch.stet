@@ -4,6 +4,7 @@ import system
 import ./correction { Outcome, Problem }
 import ./depth_table { Encoder, Row, are_run_rows, are_stray_rows }
 import ./hole { Hole, Piece, Run }
+import ./marks
 import ./recovery { Flag, Limits, is_over, is_under }
 import ./rulebook { Rulebook }
 
@@ -144,7 +145,7 @@ fn reconcile_run(run: Run, rulebook: Rulebook, limits: Limits, edit totals: Tota
   }
 
   outcome = correction.correct(run, rulebook)
-  flag = if outcome is :corrected(_) { limits.flag(run) } else { none }
+  flag = if outcome is :corrected(_) { flag_of(run, limits) } else { none }
   rows = depth_table.run_rows(run, outcome, flag)
   match outcome {
     :corrected(_) => totals.count_corrected(rows)
@@ -160,6 +161,12 @@ fn reconcile_run(run: Run, rulebook: Rulebook, limits: Limits, edit totals: Tota
   }
 
   rows
+}
+
+fn flag_of(run: Run, limits: Limits) -> Flag? {
+  proved require run.order is :in_order(_)
+
+  limits.flag(run) else if marks.breaks_a_fit(run) { :broken_fit } else { none }
 }
 
 // A run is flagged just if it's corrected, and its recovery is outside the limits.
@@ -251,13 +258,17 @@ fn report_run(run: Run, problem: Problem) {
 fn report_flag(run: Run, flag: Flag, limits: Limits) {
   claim Log.line.calls.size == 1
 
-  measured: LogLine = "its pieces measure {run.measured_mm()} mm"
-  beyond: LogLine = match flag {
-    :low_recovery => "under {limits.min}%"
-    :high_recovery => "over {limits.max}%"
+  measured = run.measured_mm()
+  why: LogLine = match flag {
+    :low_recovery => "its pieces measure {measured} mm, so recovery is under {limits.min}%"
+    :high_recovery => "its pieces measure {measured} mm, so recovery is over {limits.max}%"
+    :broken_fit => {
+      lost = run.bottom.depth_mm - run.top.depth_mm - measured
+      "it has no open place, so {lost} mm of lost core breaks the fit at its bottom"
+    }
   }
 
-  Log.line("reconcile: flagged: {describe(run)}: {measured}, so recovery is {beyond}")
+  Log.line("reconcile: flagged: {describe(run)}: {why}")
 }
 
 fn describe(run: Run) -> LogLine {

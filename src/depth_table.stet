@@ -117,6 +117,7 @@ pub spec fn have_flag(rows: [Row], flag: Flag?) -> Bool {
       none => row.problem is none
       some(:low_recovery) => row.problem == "low_recovery"
       some(:high_recovery) => row.problem == "high_recovery"
+      some(:broken_fit) => row.problem == "broken_fit"
     }
   }
 }

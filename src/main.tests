@@ -594,6 +594,46 @@ test "pieces of one rock that fit have one maximum" {
     """
 }
 
+test "a short run with no open place is flagged, unless its recovery is" {
+  blocks = "1,0,40000\n2,0,41500\n3,0,43000\n4,0,44500\n5,0,46000\n"
+  pieces = """
+    1,0,1500,GR,
+    2,0,700,GR,yes
+    2,700,760,GR,yes
+    3,0,600,GR,yes
+    4,0,930,SH,yes
+    4,930,620,SST,yes
+    """
+  expect reconcile_marked(blocks, "fits", pieces) == 1
+  expect Stdout.out == header + """
+    1,piece,1,0,GR,1500,40000,41500,1500,0,
+    2,piece,2,0,GR,700,41500,42200,700,0,broken_fit
+    2,piece,2,700,GR,760,42200,42960,760,0,broken_fit
+    2,lost,,,,,42960,43000,40,,broken_fit
+    3,piece,3,0,GR,600,43000,43600,600,0,low_recovery
+    3,lost,,,,,43600,44500,900,,low_recovery
+    4,piece,4,0,SH,930,44500,45400,900,30,
+    4,piece,4,930,SST,620,45400,46000,600,20,
+
+    """
+  expect Log.lines == [
+    "reconcile: flagged: run 2 (box 2, 41500 to 43000 mm): it has no open place, so 40 mm of lost core breaks the fit at its bottom",
+    "reconcile: flagged: run 3 (box 3, 43000 to 44500 mm): its pieces measure 600 mm, so recovery is under 50%",
+    "reconcile: corrected 4 of 4 runs, with 940 mm of lost core and 50 mm of expansion, and flagged 2 runs",
+  ]
+}
+
+test "an empty run between two pieces that fit is flagged, whatever recovery is allowed" {
+  blocks = "1,0,0\n2,0,1000\n3,0,2000\n4,0,3000\n"
+  expect reconcile_marked(blocks, "fits", "1,0,1000,GR,y\n3,0,1000,GR,y\n", "--min-recovery 0") == 1
+  expect Stdout.out == header + """
+    1,piece,1,0,GR,1000,0,1000,1000,0,
+    2,lost,,,,,1000,2000,1000,,broken_fit
+    3,piece,3,0,GR,1000,2000,3000,1000,0,
+
+    """
+}
+
 // What a geologist finds next in the boxes. A block's depth is a step from the one before.
 type Found = block(Step) | piece(ShortLength, Rock)
 type Step = Int where -10 <= it <= 60

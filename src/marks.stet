@@ -12,6 +12,13 @@ fn is_closed(run: Run, place: Int) -> Bool {
   if place < run.pieces.size { run.pieces[place].fits == :yes } else { run.next_fits }
 }
 
+// Whether the run is short and has no open place, so that its loss has to go where the core fits.
+pub fn breaks_a_fit(run: Run) -> Bool {
+  run.next_fits
+    and run.pieces.all(piece => piece.fits == :yes)
+    and run.measured_mm() < run.bottom.depth_mm - run.top.depth_mm
+}
+
 pub fn logged_at(run: Run, place: Int) -> Int {
   (run.pieces.get(place - 1)?.lost_below_mm else 0) + (run.pieces.get(place)?.lost_above_mm else 0)
 }

@@ -6,8 +6,8 @@ pub type MinPercent = Int where 0 <= it <= 100, "must be from 0 to 100"
 pub type MaxPercent = Int where 100 <= it <= 10_000, "must be from 100 to 10000"
 pub data Limits { min: MinPercent, max: MaxPercent }
 
-// The table shows these names.
-pub type Flag = low_recovery | high_recovery
+// The table shows these names. The last is for a short run in which fits close every place.
+pub type Flag = low_recovery | high_recovery | broken_fit
 
 pub fn Limits.flag(self, run: Run) -> Flag? {
   proved require run.order is :in_order(_)
