@@ -413,10 +413,16 @@ test "rules that come back different after such a crash still stop the batch"
 }
 
 // Runs the command on a log of pieces that has these columns of marks.
-fn reconcile_marked(blocks: Str, columns: Str, pieces: Str, more_arguments: Str = "") -> u8 {
+fn reconcile_marked(
+  blocks: Str,
+  columns: Str,
+  pieces: Str,
+  more_arguments: Str = "",
+  rules: Str = "site.rules",
+) -> u8 {
   Fs.files["blocks"] = concat(["box,position_mm,depth_mm\n", blocks])
   Fs.files["pieces"] = concat(["box,position_mm,length_mm,rock,{columns}\n", pieces])
-  reconcile_files(more_arguments)
+  reconcile_files(more_arguments, rules)
 }
 
 test "a faulty mark stops the command before it writes anything" {
@@ -782,14 +788,59 @@ fn random_boxes(edit rng: random.Rng) -> Boxes {
   boxes
 }
 
+// Makes up a hole with marks. Its blocks are in order, and its lengths are round, so that distances
+// often tie, and logged loss is often all of the shortfall.
+fn random_marked_boxes(edit rng: random.Rng) -> Boxes {
+  var boxes = Boxes {}, depth = 5000
+  for box in 0..2 + rng.below(6) {
+    // The first box lies before the first block, and the last one after the last.
+    if box > 0 { boxes.blocks.push(BoxedBlock { box, position: 0, depth }) }
+
+    rocks = model.Rock.all[..if rng.below(4) == 0 { model.Rock.all.size } else { 2 + rng.below(5) }]
+    var measured = 0
+    for _ in 0..rng.below(7) {
+      length = 100 * (1 + rng.below(3))
+      rock = rocks[rng.below(rocks.size)]
+      boxes.pieces.push(BoxedPiece { box, position: measured, length, rock, blocks_before: box })
+      measured += length
+    }
+
+    depth += max(measured + [-37, 0, 50, 100, 100, 337, 700][rng.below(7)], 100)
+  }
+
+  mark_at_random(edit boxes, edit rng)
+  boxes
+}
+
+fn mark_at_random(edit boxes: Boxes, edit rng: random.Rng) {
+  (fits_in_five, one_loss_in) = (rng.below(6), 4 + rng.below(40))
+  for edit piece in boxes.pieces {
+    piece.fits = rng.below(5) < fits_in_five
+    if rng.below(one_loss_in) == 0 { piece.lost_above = 50 * (1 + rng.below(2)) }
+    if rng.below(one_loss_in) == 0 { piece.lost_below = 50 * (1 + rng.below(2)) }
+  }
+}
+
+// Returns a piece's cells for `all_marks`, spelled in any way that means the same.
+fn mark_cells(piece: BoxedPiece, edit rng: random.Rng) -> Text {
+  fits = if piece.fits { ["yes", "Y", "y"] } else { ["No", "n", ""] }
+  var cells = "{fits[rng.below(3)]}"
+  for lost in [piece.lost_above, piece.lost_below] {
+    cells += if lost == 0 and rng.below(2) == 0 { "," } else { ",{lost}" }
+  }
+
+  cells
+}
+
 // Returns the rows of the two logs, in any order that keeps blocks at one position in theirs.
-fn shuffled_logs(boxes: Boxes, edit rng: random.Rng) -> (Text, Text) {
+fn shuffled_logs(boxes: Boxes, edit rng: random.Rng, has_marks: Bool = false) -> (Text, Text) {
   var blocks = boxes.blocks.chunks_by(block => (block.box, block.position)).map(together => {
     together.map(block => "{block.box},{block.position},{block.depth}\n").join("")
   })
 
   var pieces = boxes.pieces.map(piece => {
-    "{piece.box},{piece.position},{piece.length},{piece.rock.code}\n"
+    marks = if has_marks { ",{mark_cells(piece, edit rng)}" } else { "" }
+    "{piece.box},{piece.position},{piece.length},{piece.rock.code}{marks}\n"
   })
 
   rng.shuffle(edit blocks)
@@ -848,6 +899,49 @@ test "the made-up holes have every kind of case" {
     "before the first block",
     "after the last block",
     ",piece,10,",
+  ] {
+    expect printed.contains(words)
+  }
+}
+
+test "a marked hole agrees with the plain model too" (
+  seed: u64,
+  has_sound_blocks: Bool,
+  has_default_rule: Bool,
+  least: MinPercent,
+) with LostCore = PanicsOnOddCodes {} {
+  var rng = random.new(seed)
+  var boxes = if has_sound_blocks { random_marked_boxes(edit rng) } else { random_boxes(edit rng) }
+  if not has_sound_blocks { mark_at_random(edit boxes, edit rng) }
+
+  (blocks, pieces) = shuffled_logs(boxes, edit rng, has_marks: true)
+  expected = model.expected(boxes, has_default_rule, least, 120)
+  sim.allow_panics(expected.log.count(line => line.contains("the rules library failed")))
+
+  rules = if has_default_rule { "site.rules" } else { "no_default.rules" }
+  exit_code = reconcile_marked(blocks, all_marks, pieces, "--min-recovery {least}", rules)
+  expect Stdout.out.utf8_lossy() == header + expected.rows
+  expect Log.lines == expected.log
+  expect exit_code == expected.exit_code
+}
+
+test "the made-up marked holes have every kind of case" {
+  var rng = random.new(1), printed = ""
+  for i in 0..400 {
+    expected = model.expected(random_marked_boxes(edit rng), i % 2 == 0, 50, 120)
+    printed += expected.rows + expected.log.join("\n")
+  }
+
+  for words in [
+    "broken_fit",
+    "logs loss at a fit",
+    "but the shortfall is 0 mm",
+    "but the shortfall is 100 mm",
+    ",lost,,,,50,",
+    "library_failed",
+    "no_rule",
+    "low_recovery",
+    "outside_blocks",
   ] {
     expect printed.contains(words)
   }

@@ -6,6 +6,7 @@ pub table Rock | code: Str | is_odd: Bool | is_listed: Bool | weight: Int | halv
     | most: Int? {
   coal      | "Coal" | false | true  | 6 | 1 | none
   sandstone | "SST"  | false | true  | 1 | 0 | none
+  capitals  | "COAL" | false | true  | 6 | 1 | none
   clay      | "CLAY" | false | false | 3 | 2 | none
   shale     | "sh"   | false | false | 2 | 0 | 150
   granite   | "GR"   | false | false | 0 | 0 | none
@@ -16,7 +17,16 @@ pub table Rock | code: Str | is_odd: Bool | is_listed: Bool | weight: Int | halv
 pub data BoxedBlock { box: Int, position: Int, depth: Int }
 
 // `blocks_before` is how many blocks lie before it in the boxes.
-pub data BoxedPiece { box: Int, position: Int, length: Int, rock: Rock, blocks_before: Int }
+pub data BoxedPiece {
+  box: Int,
+  position: Int,
+  length: Int,
+  rock: Rock,
+  blocks_before: Int,
+  fits: Bool = false,
+  lost_above: Int = 0,
+  lost_below: Int = 0,
+}
 
 // Both lists are in the order of the boxes.
 pub data Boxes { blocks: List<BoxedBlock> = [], pieces: List<BoxedPiece> = [] }
@@ -25,6 +35,9 @@ pub data Boxes { blocks: List<BoxedBlock> = [], pieces: List<BoxedPiece> = [] }
 pub data Expected { rows: Text = "", log: List<Text> = [], exit_code: u8 = 0 }
 
 data Fault { name: Text, reason: Text }
+
+// A place for loss. `core_above` is the measured length of the run's pieces above it.
+data Place { core_above: Int, is_open: Bool, logged: Int, lost: Int = 0 }
 
 pub fn expected(boxes: Boxes, has_default_rule: Bool, least: Int, most: Int) -> Expected {
   var expected = Expected {}, corrected = 0, flagged = 0, lost = 0, expansion = 0
@@ -36,8 +49,11 @@ pub fn expected(boxes: Boxes, has_default_rule: Bool, least: Int, most: Int) -> 
     place = "run {number} (box {top.box}, {top.depth} to {bottom.depth} mm)"
     measured = pieces.sum(piece => piece.length)
     shortfall = bottom.depth - top.depth - measured
+    places = boxes.places(number)
+    rest = shortfall - places.sum(each_place => each_place.logged)
     refusal = boxes.disorder(number)
-      else if shortfall > 0 { library_refusal(pieces, has_default_rule) } else { none }
+      else marks_conflict(pieces, places, max(shortfall, 0))
+      else if rest > 0 { library_refusal(pieces, has_default_rule) } else { none }
 
     if refusal is some(why) {
       expected.add_uncorrected("{number}", pieces, why.name, "{place}: {why.reason}")
@@ -48,7 +64,7 @@ pub fn expected(boxes: Boxes, has_default_rule: Bool, least: Int, most: Int) -> 
     var alone = Expected {}
     if shortfall > 0 {
       lost += shortfall
-      alone.add_short_run(number, top.depth, bottom.depth, pieces)
+      alone.add_short_run(number, top.depth, pieces, with_loss(places, pieces, rest))
     } else {
       expansion -= shortfall
       alone.add_full_run(number, top.depth, bottom.depth, pieces)
@@ -56,6 +72,8 @@ pub fn expected(boxes: Boxes, has_default_rule: Bool, least: Int, most: Int) -> 
 
     // A flag changes nothing in a row but its last cell.
     flag = recovery_flag(measured, bottom.depth - top.depth, least, most)
+      else broken_fit(places, shortfall)
+
     for row in alone.rows.lines() { expected.rows += "{row}{flag?.name else ""}\n" }
     if flag is some(why) {
       flagged += 1
@@ -145,6 +163,43 @@ fn recovery_flag(measured: Int, length: Int, least: Int, most: Int) -> Fault? {
   }
 }
 
+fn Boxes.places(self, number: Int) -> List<Place> {
+  pieces = @after_block(number)
+  onward = @pieces.filter(piece => piece.blocks_before >= number)
+  var places = List.filled_by(pieces.size + 1, i => Place {
+    core_above: pieces[..i].sum(piece => piece.length),
+    is_open: i == onward.size or not onward[i].fits,
+    logged: 0,
+  })
+
+  for i, piece in pieces {
+    places[i].logged += piece.lost_above
+    places[i + 1].logged += piece.lost_below
+  }
+
+  places
+}
+
+fn marks_conflict(pieces: [BoxedPiece], places: [Place], shortfall: Int) -> Fault? {
+  logged = places.sum(place => place.logged)
+  reason: Text = if places.find_where(place => place.logged > 0 and not place.is_open) is some(i) {
+    piece = if i > 0 and pieces[i - 1].lost_below > 0 { pieces[i - 1] } else { pieces[i] }
+    "the piece in box {piece.box} at {piece.position} mm logs loss at a fit"
+  } else if logged > shortfall {
+    "{logged} mm of loss is logged, but the shortfall is {shortfall} mm"
+  } else {
+    return none
+  }
+
+  Fault { name: "marks_conflict", reason: "marks conflict: {reason}" }
+}
+
+fn broken_fit(places: [Place], shortfall: Int) -> Fault? {
+  if shortfall <= 0 or places.any(place => place.is_open) { return none }
+  reason = "it has no open place, so {shortfall} mm of lost core breaks the fit at its bottom"
+  Fault { name: "broken_fit", reason }
+}
+
 // The library stops at the first piece that it can't look up.
 fn library_refusal(pieces: [BoxedPiece], has_default_rule: Bool) -> Fault? {
   var codes = List<Text>()
@@ -178,22 +233,55 @@ fn Expected.add_uncorrected(edit self, run: Str, pieces: [BoxedPiece], problem: 
   @exit_code = 1
 }
 
-fn Expected.add_short_run(edit self, run: Int, top: Int, bottom: Int, pieces: [BoxedPiece]) {
-  shortfall = bottom - top - pieces.sum(piece => piece.length)
-  weights = pieces.map(piece => piece.rock.weight)
-  var reached = top, lost_below = 0
+// `rest` is the loss that wasn't logged.
+fn with_loss(take places: List<Place>, pieces: [BoxedPiece], rest: Int) -> List<Place> {
+  // Each of these counts as one piece, and is the places above and below it.
+  var joined = List<(Int, Int)>()
   for i, piece in pieces {
-    due = share_of(shortfall, weights, i)
-    share = min(due, piece.rock.most else due)
-    above = share * piece.rock.halves_above / 2
-    start = reached + lost_below + above
-    @add_lost(run, reached, start)
-    @add_piece(run, piece, start, start + piece.length)
-    reached = start + piece.length
-    lost_below = share - above
+    if i > 0
+        and piece.fits
+        and piece.rock.code.upper_ascii() == pieces[i - 1].rock.code.upper_ascii() {
+      joined[joined.size - 1].1 += 1
+    } else {
+      joined.push((i, i + 1))
+    }
   }
 
-  @add_lost(run, reached, bottom)
+  weights = joined.map(((upper, _)) => pieces[upper].rock.weight)
+  for i, (upper, lower) in joined {
+    rock = pieces[upper].rock
+    due = share_of(rest, weights, i)
+    share = min(due, rock.most else due)
+    above = share * rock.halves_above / 2
+    places[upper].lost += above
+    places[lower].lost += share - above
+  }
+
+  bottom = pieces.size
+  places[bottom].lost += rest - places.sum(place => place.lost)
+
+  open = List.filled_by(places.size, i => i).filter(i => places[i].is_open)
+  for i in 0..places.size {
+    nearest =
+      open.min_by(other => ((places[other].core_above - places[i].core_above).abs(), -other))
+    moved = replace(edit places[i].lost, 0)
+    places[nearest else bottom].lost += moved
+  }
+
+  for edit place in places { place.lost += place.logged }
+  places
+}
+
+fn Expected.add_short_run(edit self, run: Int, top: Int, pieces: [BoxedPiece], places: [Place]) {
+  var reached = top
+  for i, place in places {
+    @add_lost(run, reached, reached + place.lost, place.logged)
+    reached += place.lost
+    if pieces.get(i) is some(piece) {
+      @add_piece(run, piece, reached, reached + piece.length)
+      reached += piece.length
+    }
+  }
 }
 
 fn Expected.add_full_run(edit self, run: Int, top: Int, bottom: Int, pieces: [BoxedPiece]) {
@@ -217,8 +305,11 @@ fn Expected.add_piece(edit self, run: Int, piece: BoxedPiece, top: Int, bottom: 
   @rows += "{run},piece,{piece.cells()},{top},{bottom},{length},{piece.length - length},\n"
 }
 
-fn Expected.add_lost(edit self, run: Int, top: Int, bottom: Int) {
-  if top < bottom { @rows += "{run},lost,,,,,{top},{bottom},{bottom - top},,\n" }
+fn Expected.add_lost(edit self, run: Int, top: Int, bottom: Int, logged: Int) {
+  measured = if logged > 0 { "{logged}" } else { "" }
+  if top < bottom {
+    @rows += "{run},lost,,,,{measured},{top},{bottom},{bottom - top},,\n"
+  }
 }
 
 fn BoxedPiece.cells(self) -> Text { "{@box},{@position},{@rock.code},{@length}" }
