@@ -946,3 +946,68 @@ test "the made-up marked holes have every kind of case" {
     expect printed.contains(words)
   }
 }
+
+// Returns the table for these boxes, with the real library.
+fn printed_rows(boxes: Boxes, edit rng: random.Rng) -> List<Printed> {
+  (blocks, pieces) = shuffled_logs(boxes, edit rng, has_marks: true)
+  printed_before = Stdout.out.size
+  expect reconcile_marked(blocks, all_marks, pieces) < 2
+  csv.decode<Printed>(Stdout.out[printed_before..].utf8_lossy(), ',')
+}
+
+test "the printed table never opens a fit unflagged, or drops logged loss" (seed: u64)
+    with LostCore = PanicsOnOddCodes {} {
+  var rng = random.new(seed)
+  boxes = random_marked_boxes(edit rng)
+  sim.allow_panics(boxes.pieces.count(piece => piece.rock.is_odd))
+  rows = printed_rows(boxes, edit rng)
+
+  var next = 0  // The index of the next piece in the boxes.
+  for i, row in rows {
+    if row.kind == "lost" {
+      if boxes.pieces.get(next) is some(piece) and piece.fits {
+        expect row.problem is not none and rows.get(i + 1)?.run != row.run
+      }
+
+      continue
+    }
+
+    piece = boxes.pieces[next]
+    next += 1
+    for (beside, logged) in [(i - 1, piece.lost_above), (i + 1, piece.lost_below)] {
+      if row.kind == "piece" and logged > 0 {
+        lost = rows[beside]
+        expect lost.kind == "lost" and lost.run == row.run
+        expect logged <= (lost.measured_mm else 0) <= (lost.length_mm else 0)
+      }
+    }
+  }
+}
+
+test "logging a piece as two that fit changes no other row" (seed: u64)
+    with LostCore = PanicsOnOddCodes {} {
+  var rng = random.new(seed)
+  var boxes = random_marked_boxes(edit rng)
+  if boxes.pieces.is_empty() { return }
+
+  sim.allow_panics(2 * boxes.pieces.count(piece => piece.rock.is_odd))
+  before = printed_rows(boxes, edit rng)
+
+  at = rng.below(boxes.pieces.size)
+  whole = boxes.pieces[at]
+  upper = 1 + rng.below(whole.length - 1)
+  boxes.pieces[at] = BoxedPiece { ..whole, length: upper, lost_below: 0 }
+  boxes.pieces.insert(at + 1, BoxedPiece {
+    ..whole,
+    position: whole.position + upper,
+    length: whole.length - upper,
+    fits: true,
+    lost_above: 0,
+  })
+
+  after = printed_rows(boxes, edit rng)
+  row = List.filled_by(before.size, i => i).filter(i => before[i].kind != "lost")[at]
+  expect after[..row] == before[..row] and after[row + 2..] == before[row + 1..]
+  expect after[row].top_mm == before[row].top_mm
+    and after[row + 1].bottom_mm == before[row].bottom_mm
+}
