@@ -107,6 +107,15 @@ fn reconcile_run(run: Run, rulebook: Rulebook, limits: Limits, edit totals: Tota
       and are_run_rows(result, run, outcome, flag_due(run, outcome, limits))
   }
 
+  // Lost core is never at a closed place, except at the bottom of a run whose rows are all flagged.
+  claim if succeeds and last correction.correct(run, _) returned :corrected(placement) {
+    every place in 0..=run.pieces.size {
+      if placement.lost_at(place) > 0 and not marks.is_open(run, place) {
+        place == run.pieces.size and every row in result { row.problem is not none }
+      }
+    }
+  }
+
   // The run is reported once if it's left uncorrected, and only for the problem that it had.
   claim after correction.correct(_, _) returned :uncorrected(problem) {
     report_run(run, problem) called
@@ -165,15 +174,21 @@ fn reconcile_run(run: Run, rulebook: Rulebook, limits: Limits, edit totals: Tota
 
 fn flag_of(run: Run, limits: Limits) -> Flag? {
   proved require run.order is :in_order(_)
+  claim result == corrected_flag_due(run, limits)
 
   limits.flag(run) else if marks.breaks_a_fit(run) { :broken_fit } else { none }
 }
 
-// A run is flagged just if it's corrected, and its recovery is outside the limits.
+// A run is flagged just if it's corrected, and its recovery is outside the limits or else it's
+// short with no open place.
 spec fn flag_due(run: Run, outcome: Outcome, limits: Limits) -> Flag? {
-  if outcome is :uncorrected(_) { return none }
+  if outcome is :corrected(_) { corrected_flag_due(run, limits) } else { none }
+}
+
+spec fn corrected_flag_due(run: Run, limits: Limits) -> Flag? {
   if is_under(run, limits.min) { return :low_recovery }
-  if is_over(run, limits.max) { :high_recovery } else { none }
+  if is_over(run, limits.max) { return :high_recovery }
+  if marks.shortfall_of(run) > 0 and not marks.has_open_place(run) { :broken_fit } else { none }
 }
 
 // Whether these are the right rows for this part of the table, counting from 0.

@@ -1,7 +1,7 @@
 // Corrects one run, or says why it can't be corrected.
 import ./block_order { Disorder }
 import ./hole { Run }
-import ./marks { Conflict }
+import ./marks { Conflict, all_logged_loss, can_be_true, is_open, logged_loss, stick_tops }
 import ./placement { Millimetres, Placement, is_fair_share }
 import ./rulebook { Advice, Rulebook }
 
@@ -31,9 +31,34 @@ pub fn correct(run: Run, rulebook: Rulebook) -> Outcome {
     every i, placed in placement.pieces { placed.length() == run.pieces[i].length_mm }
   }
 
-  // If it isn't short, it's always corrected, with no lost core and each piece shrunk in
-  // proportion.
-  claim if run.order is :in_order(span) and measured(run) >= span.length() {
+  // Any other run is refused for its marks just if they can't be true, and for the right reason.
+  claim if run.order is :in_order(_) {
+    (succeeds and result is :uncorrected(:marks_conflict(_))) == not can_be_true(run)
+  }
+
+  claim if succeeds and result is :uncorrected(:marks_conflict(why)) {
+    marks.has_conflict(run, why)
+  }
+
+  // Every place has at least the loss that was logged there.
+  claim if succeeds and result is :corrected(placement) {
+    every place in 0..=run.pieces.size { placement.lost_at(place) >= logged_loss(run, place) }
+  }
+
+  // No loss is at a closed place, unless that's the bottom of a run with no open one.
+  claim if succeeds and result is :corrected(placement) {
+    every place in 0..=run.pieces.size {
+      if placement.lost_at(place) > 0 and not is_open(run, place) {
+        place == run.pieces.size and is_short(run) and not marks.has_open_place(run)
+      }
+    }
+  }
+
+  // If it isn't short and logs no loss, it's always corrected, with no lost core and each piece
+  // shrunk in proportion.
+  claim if run.order is :in_order(span)
+      and measured(run) >= span.length()
+      and all_logged_loss(run) == 0 {
     succeeds
       and result is :corrected(placement)
       and placement.lost_below == 0
@@ -44,15 +69,24 @@ pub fn correct(run: Run, rulebook: Rulebook) -> Outcome {
       }
   }
 
-  // The library is asked once about a run that's short, and about no other.
-  claim Rulebook.advise.calls.size == if is_short(run) { 1 } else { 0 }
-  claim before Rulebook.advise(_, rocks, shortfall) {
-    rocks == run.pieces.map(piece => piece.rock)
-      and measured(run) + shortfall == run.bottom.depth_mm - run.top.depth_mm
+  // If all of its shortfall was logged, it's corrected, with just that loss.
+  claim if is_short(run) and can_be_true(run) and unlogged(run) == 0 {
+    succeeds
+      and result is :corrected(placement)
+      and every place in 0..=run.pieces.size { placement.lost_at(place) == logged_loss(run, place) }
+  }
+
+  // The library is asked once about any other short run whose marks can be true, and about no
+  // other.
+  claim Rulebook.advise.calls.size
+    == if is_short(run) and can_be_true(run) and unlogged(run) > 0 { 1 } else { 0 }
+
+  claim before Rulebook.advise(_, rocks, rest) {
+    rocks == stick_tops(run).map(first => run.pieces[first].rock) and rest == unlogged(run)
   }
 
   // Whatever it advises is done, and a change of the rules is never passed over.
-  claim every Rulebook.advise returned advice { succeeds and follows(result, advice) }
+  claim every Rulebook.advise returned advice { succeeds and follows(run, result, advice) }
   claim fails == Rulebook.advise failed _
 
   span = match run.order {
@@ -80,7 +114,9 @@ pub fn correct(run: Run, rulebook: Rulebook) -> Outcome {
     :gaps(gaps) => {
       // The last gap needn't be passed, since all that's left over goes to the bottom.
       lost = marks.losses(run, gaps[..rocks.size], rest)
-      :corrected(Placement.stack(span, lengths, lost[..lengths.size]))
+      placement = Placement.stack(span, lengths, lost[..lengths.size])
+      prove every place in 0..=lengths.size { placement.lost_at(place) == lost[place] }
+      :corrected(placement)
     }
     :no_rule(rock) => :uncorrected(:no_rule(rock))
     :library_failed => :uncorrected(:library_failed)
@@ -93,13 +129,19 @@ spec fn is_short(run: Run) -> Bool {
   run.order is :in_order(_) and measured(run) < run.bottom.depth_mm - run.top.depth_mm
 }
 
+spec fn unlogged(run: Run) -> Int {
+  run.bottom.depth_mm - run.top.depth_mm - measured(run) - all_logged_loss(run)
+}
+
 // The last gap is only a lower limit, since loss that the library leaves unassigned joins it.
-spec fn follows(outcome: Outcome, advice: Advice) -> Bool {
+spec fn follows(run: Run, outcome: Outcome, advice: Advice) -> Bool {
   match advice {
     :gaps(gaps) => outcome is :corrected(placement)
-      and gaps.size == placement.pieces.size + 1
-      and (every i, placed in placement.pieces { placed.lost_above == gaps[i] })
-      and placement.lost_below >= gaps[placement.pieces.size]
+      and gaps.size == stick_tops(run).size + 1
+      and gaps.sum() <= unlogged(run)
+      and every place in 0..=run.pieces.size {
+        placement.lost_at(place) == marks.loss_due(run, gaps[..gaps.size - 1], unlogged(run), place)
+      }
     :no_rule(rock) => outcome == :uncorrected(:no_rule(rock))
     :library_failed => outcome == :uncorrected(:library_failed)
   }

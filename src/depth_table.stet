@@ -47,8 +47,10 @@ pub spec fn are_run_rows(rows: [Row], run: Run, outcome: Outcome, flag: Flag?) -
   shown(rows) == logged(run.pieces)
     and (every row in rows { row.run == run.number })
     and match outcome {
-      :corrected(placement) =>
-        fills(rows, placement.span) and has_depths(rows, placement) and have_flag(rows, flag)
+      :corrected(placement) => fills(rows, placement.span)
+        and has_depths(rows, placement)
+        and shown_losses(rows) == losses_at(run, placement, placement.pieces.size + 1)
+        and have_flag(rows, flag)
       :uncorrected(problem) => are_uncorrected(rows, problem_name(problem))
     }
 }
@@ -81,6 +83,34 @@ pub spec fn shown(rows: [Row]) -> [Measurement] {
 }
 
 spec fn piece_rows(rows: [Row]) -> [Row] { rows.filter(row => row.kind != :lost) }
+
+// What a row of lost core says.
+pub spec data Loss { bottom_mm: Int?, length_mm: Int?, logged_mm: Int? }
+
+pub spec fn shown_losses(rows: [Row]) -> [Loss] {
+  rows.filter(row => row.kind == :lost).map(row => Loss {
+    bottom_mm: row.bottom_mm,
+    length_mm: row.length_mm,
+    logged_mm: row.measured_mm,
+  })
+}
+
+// Each of the first `count` places has one row if it has any loss.
+pub spec fn losses_at(run: Run, placement: Placement, count: Int) -> [Loss] {
+  decreases count
+
+  if count <= 0 { return [] }
+  place = count - 1
+  (lost, logged_loss) = (placement.lost_at(place), marks.logged_loss(run, place))
+  if lost <= 0 { return losses_at(run, placement, place) }
+  losses_at(run, placement, place) + [
+    Loss {
+      bottom_mm: placement.pieces.get(place)?.top else placement.span.bottom,
+      length_mm: lost,
+      logged_mm: if logged_loss == 0 { none } else { logged_loss },
+    },
+  ]
+}
 
 // The rows add up to the run's length, none crosses a block, and each begins where the one before
 // it ends.
@@ -139,6 +169,7 @@ fn corrected_rows(run: Run, placement: Placement, flag: Flag?) -> List<Row> {
   claim every row in result { row.run == run.number }
   claim fills(result, placement.span)
   claim has_depths(result, placement)
+  claim shown_losses(result) == losses_at(run, placement, placement.pieces.size + 1)
   claim have_flag(result, flag)
 
   problem: Text? = flag?.name
@@ -151,6 +182,7 @@ fn corrected_rows(run: Run, placement: Placement, flag: Flag?) -> List<Row> {
     invariant every i in 1..rows.size { rows[i].top_mm == rows[i - 1].bottom_mm }
     invariant every row in rows { lies_within(row, placement.span) }
     invariant shown(rows) == logged(run.pieces[..at])
+    invariant shown_losses(rows) == losses_at(run, placement, at)
     invariant piece_rows(rows).size == at
     invariant every i, row in piece_rows(rows) { is_placed_at(row, placement.pieces[i]) }
 

@@ -86,6 +86,9 @@ pub fn Hole.new(blocks: [Block], take pieces: List<Piece>) -> Hole {
   claim every run in result.runs { run.holds_its_pieces() }
   claim result.has_strays_outside(blocks)
 
+  // Each run knows whether the first piece after it fits, wherever that piece is.
+  claim every run in result.runs { run.knows_next_of(result.all_pieces()) }
+
   // No block's depth is inside a run that will be corrected.
   claim every run in result.runs {
     if run.order is :in_order(span) {
@@ -164,6 +167,10 @@ spec fn Run.holds_its_pieces(self) -> Bool {
   every piece in @pieces { not lies_before(piece, @top) and lies_before(piece, @bottom) }
 }
 
+spec fn Run.knows_next_of(self, pieces: [Piece]) -> Bool {
+  @next_fits == (pieces.first_where(piece => not lies_before(piece, @bottom))?.fits == :yes)
+}
+
 // The claims spell out the order of the boxes, so that a slip in `spot` can't change them too.
 spec fn lies_before(piece: Piece, block: Block) -> Bool {
   (piece.box, piece.position_mm) < (block.box, block.position_mm)
@@ -187,6 +194,7 @@ fn divide(blocks: [Block], pieces: [Piece]) -> Hole {
   claim result.runs.map(run => run.order)
     == block_order.judge_runs(blocks.map(block => block.depth_mm), result.has_core())
   claim every run in result.runs { run.holds_its_pieces() }
+  claim every run in result.runs { run.knows_next_of(pieces) }
   claim if blocks.size > 0 {
     (every piece in result.before_blocks { lies_before(piece, blocks[0]) })
       and every piece in result.after_blocks { not lies_before(piece, blocks[blocks.size - 1]) }

@@ -14,26 +14,50 @@ fn is_closed(run: Run, place: Int) -> Bool {
 
 // Whether the run is short and has no open place, so that its loss has to go where the core fits.
 pub fn breaks_a_fit(run: Run) -> Bool {
+  claim result == (shortfall_of(run) > 0 and not has_open_place(run))
+
+  prove every at, piece in run.pieces { is_open(run, at) == (piece.fits != :yes) }
+  prove is_open(run, run.pieces.size) == not run.next_fits
   run.next_fits
     and run.pieces.all(piece => piece.fits == :yes)
     and run.measured_mm() < run.bottom.depth_mm - run.top.depth_mm
 }
 
 pub fn logged_at(run: Run, place: Int) -> Int {
+  claim result == logged_loss(run, place)
+
   (run.pieces.get(place - 1)?.lost_below_mm else 0) + (run.pieces.get(place)?.lost_above_mm else 0)
 }
 
 pub fn logged_mm(run: Run) -> Int {
+  claim result == all_logged_loss(run)
+
+  proof logged_loss_adds_up(run, run.pieces.size)
   run.pieces.sum(piece => (piece.lost_above_mm else 0) + (piece.lost_below_mm else 0))
 }
 
 // `shortfall` is 0 unless the run is short.
 pub fn conflict(run: Run, shortfall: Int) -> Conflict? {
+  proved require shortfall == shortfall_of(run)
+  claim (result is none) == can_be_true(run)
+  claim if result is some(found) { has_conflict(run, found) }
+
   for at, piece in run.pieces {
+    invariant every i in 0..at { not logs_at_closed_place(run, i) }
+
+    prove if logs_at_closed_place(run, at) {
+      (logged_loss(run, at) > 0 and not is_open(run, at))
+        or (logged_loss(run, at + 1) > 0 and not is_open(run, at + 1))
+    }
+
     if ((piece.lost_above_mm else 0) > 0 and is_closed(run, at))
         or ((piece.lost_below_mm else 0) > 0 and is_closed(run, at + 1)) {
       return :at_closed_place(piece)
     }
+  }
+
+  prove every place in 0..=run.pieces.size {
+    not logs_at_closed_place(run, place - 1) and not logs_at_closed_place(run, place)
   }
 
   logged = logged_mm(run)
@@ -43,6 +67,8 @@ pub fn conflict(run: Run, shortfall: Int) -> Conflict? {
 // To the rules, neighbours that fit and have the same rock code are one piece, which is called a
 // stick here. Returns the index of each stick's first piece.
 pub fn sticks(run: Run) -> List<Int> {
+  claim result == stick_tops(run)
+
   List
     .filled_by(run.pieces.size, at => at)
     .filter(at => { at == 0 or not continues(run.pieces[at], run.pieces[at - 1]) })
@@ -55,28 +81,204 @@ fn continues(piece: Piece, before: Piece) -> Bool {
 // Returns the lost core at each place. `rest` is the part of the shortfall that wasn't logged, and
 // the rules put `gaps[i]` of it above stick i. All that's left over goes to the bottom.
 pub fn losses(run: Run, gaps: [Millimetres], rest: Millimetres) -> List<Millimetres> {
+  proved require gaps.size == stick_tops(run).size and gaps.sum() <= rest
+  claim result.size == run.pieces.size + 1 and result.sum() == all_logged_loss(run) + rest
+  claim every place, lost in result { lost == loss_due(run, gaps, rest, place) }
+
+  // No place has less than was logged there, and a closed one has more only if none is open.
+  claim every place, lost in result {
+    lost == logged_loss(run, place)
+      or (lost > logged_loss(run, place) and rest > 0 and takes_loss(run, place))
+  }
+
   destination = destinations(run)
   var lost: List<Millimetres> = List.filled_by(destination.size, place => logged_at(run, place))
-  for stick, place in sticks(run) { lost[destination[place]] += gaps[stick] }
+  for stick, place in sticks(run) {
+    invariant lost.size == destination.size
+    invariant lost.sum() == all_logged_loss(run) + gaps[..stick].sum()
+    invariant every to, so_far in lost {
+      so_far == logged_loss(run, to) + moved_to(run, gaps[..stick], to)
+    }
+
+    invariant every to, so_far in lost {
+      so_far == logged_loss(run, to)
+        or (so_far > logged_loss(run, to) and rest > 0 and takes_loss(run, to))
+    }
+
+    lost[destination[place]] += gaps[stick]
+  }
+
   lost[destination[run.pieces.size]] += rest - gaps.sum()
   lost
 }
 
 // Returns the nearest open place to each place, or the bottom if none is open.
 fn destinations(run: Run) -> List<Int> {
+  claim result.size == run.pieces.size + 1
+  claim every from, to in result { 0 <= to <= run.pieces.size and moves(run, from, to) }
+
   var core_above: List<Int> = [0]
-  for at, piece in run.pieces { core_above.push(core_above[at] + piece.length_mm) }
+  for at, piece in run.pieces {
+    invariant core_above.size == at + 1
+    invariant every place, core in core_above { core == measured_above(run, place) }
+    invariant every j in 0..=at {
+      every i in 0..j { core_above[i] < core_above[j] }
+    }
+
+    core_above.push(core_above[at] + piece.length_mm)
+  }
 
   places = List.filled_by(core_above.size, place => place)
   open = places.filter(place => not is_closed(run, place))
   places.map(place => nearest(open, place, core_above) else run.pieces.size)
 }
 
-// `open` is in order. A tie goes to the deeper place.
+// A tie goes to the deeper place.
 fn nearest(open: [Int], place: Int, core_above: [Int]) -> Int? {
+  proved require rises(open) and rises(core_above) and 0 <= place < core_above.size
+  proved require every other in open { 0 <= other < core_above.size }
+  claim (result is none) == open.is_empty()
+  claim if result is some(found) {
+    open.has(found) and every other in open {
+      other == found or is_nearer(core_above[found], core_above[other], core_above[place])
+    }
+  }
+
   at = open.partition_point(other => other < place)
   above = open.get(at - 1) else return open.get(at)
   below = open.get(at) else return above
   (up, down) = (core_above[place] - core_above[above], core_above[below] - core_above[place])
   if up < down { above } else { below }
+}
+
+// The rest of this file says what the marks mean, for claims.
+
+pub spec fn is_open(run: Run, place: Int) -> Bool {
+  if 0 <= place < run.pieces.size {
+    run.pieces[place].fits != :yes
+  } else {
+    place == run.pieces.size and not run.next_fits
+  }
+}
+
+pub spec fn has_open_place(run: Run) -> Bool {
+  any place in 0..=run.pieces.size { is_open(run, place) }
+}
+
+pub spec fn logged_above(run: Run, piece: Int) -> Int {
+  if 0 <= piece < run.pieces.size and run.pieces[piece].lost_above_mm is some(lost) {
+    lost
+  } else {
+    0
+  }
+}
+
+pub spec fn logged_below(run: Run, piece: Int) -> Int {
+  if 0 <= piece < run.pieces.size and run.pieces[piece].lost_below_mm is some(lost) {
+    lost
+  } else {
+    0
+  }
+}
+
+pub spec fn logged_loss(run: Run, place: Int) -> Int {
+  logged_below(run, place - 1) + logged_above(run, place)
+}
+
+pub spec fn all_logged_loss(run: Run) -> Int {
+  range_list(0, run.pieces.size + 1).sum(place => logged_loss(run, place))
+}
+
+pub spec fn shortfall_of(run: Run) -> Int {
+  max(run.bottom.depth_mm - run.top.depth_mm - run.pieces.sum(piece => piece.length_mm), 0)
+}
+
+pub spec fn can_be_true(run: Run) -> Bool {
+  all_logged_loss(run) <= shortfall_of(run)
+    and every place in 0..=run.pieces.size { is_open(run, place) or logged_loss(run, place) == 0 }
+}
+
+pub spec fn logs_at_closed_place(run: Run, piece: Int) -> Bool {
+  (logged_above(run, piece) > 0 and not is_open(run, piece))
+    or (logged_below(run, piece) > 0 and not is_open(run, piece + 1))
+}
+
+pub spec fn has_conflict(run: Run, conflict: Conflict) -> Bool {
+  match conflict {
+    :at_closed_place(piece) => any first in 0..run.pieces.size {
+      run.pieces[first] == piece
+        and logs_at_closed_place(run, first)
+        and every i in 0..first { not logs_at_closed_place(run, i) }
+    }
+    :too_much(logged, shortfall) => logged == all_logged_loss(run)
+      and shortfall == shortfall_of(run)
+      and logged > shortfall
+      and every i in 0..run.pieces.size { not logs_at_closed_place(run, i) }
+  }
+}
+
+// The place above each stick.
+pub spec fn stick_tops(run: Run) -> [Int] {
+  range_list(0, run.pieces.size).filter(place => not is_inside_stick(run, place))
+}
+
+pub spec fn is_inside_stick(run: Run, place: Int) -> Bool {
+  0 < place < run.pieces.size
+    and not is_open(run, place)
+    and run.pieces[place].rock.equals_no_case_ascii(run.pieces[place - 1].rock)
+}
+
+pub spec fn measured_above(run: Run, place: Int) -> Int {
+  run.pieces[..place.clamp(0, run.pieces.size)].sum(piece => piece.length_mm)
+}
+
+// Whether `a` is nearer to `from` than `b` is, or as near and deeper.
+pub spec fn is_nearer(a: Int, b: Int, from: Int) -> Bool {
+  (to_a, to_b) = (max(a - from, from - a), max(b - from, from - b))
+  to_a < to_b or (to_a == to_b and a > b)
+}
+
+pub spec fn takes_loss(run: Run, place: Int) -> Bool {
+  is_open(run, place) or (place == run.pieces.size and not has_open_place(run))
+}
+
+// Whether loss that the rules put at `from` ends up at `to`.
+pub spec fn moves(run: Run, from: Int, to: Int) -> Bool {
+  if not has_open_place(run) { return to == run.pieces.size }
+  is_open(run, to) and every other in 0..=run.pieces.size {
+    if is_open(run, other) and other != to {
+      is_nearer(measured_above(run, to), measured_above(run, other), measured_above(run, from))
+    }
+  }
+}
+
+// How much of the gaps above the first sticks ends up at this place.
+pub spec fn moved_to(run: Run, gaps: [Millimetres], to: Int) -> Int {
+  range_list(0, gaps.size).sum(stick => {
+    if stick_tops(run).get(stick) is some(from) and moves(run, from, to) { gaps[stick] } else { 0 }
+  })
+}
+
+// A place has its logged loss, and whatever moves to it from above a stick or from the bottom.
+pub spec fn loss_due(run: Run, gaps: [Millimetres], rest: Int, place: Int) -> Int {
+  logged_loss(run, place)
+    + moved_to(run, gaps, place)
+    + if moves(run, run.pieces.size, place) { rest - gaps.sum() } else { 0 }
+}
+
+spec fn rises(numbers: [Int]) -> Bool {
+  every j in 0..numbers.size {
+    every i in 0..j { numbers[i] < numbers[j] }
+  }
+}
+
+// What the first pieces log is what's logged at the places above them and just below the last.
+proof fn logged_loss_adds_up(run: Run, count: Int) {
+  require 0 <= count <= run.pieces.size
+  decreases count
+  claim run.pieces[..count].sum(
+    piece => (piece.lost_above_mm else 0) + (piece.lost_below_mm else 0)
+  ) == range_list(0, count).sum(place => logged_loss(run, place)) + logged_below(run, count - 1)
+
+  if count > 0 { logged_loss_adds_up(run, count - 1) }
 }

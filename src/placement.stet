@@ -44,6 +44,11 @@ pub type Placement {
   claim every i, piece in @pieces { piece.lost_above == piece.top - reached(@span, @pieces[..i]) }
   claim @lost_below == @span.bottom - reached(@span, @pieces)
 
+// The lost core above the piece with this index, or at the bottom if there's no such piece.
+pub spec fn Placement.lost_at(self, place: Int) -> Int {
+  if 0 <= place < @pieces.size { @pieces[place].lost_above } else { @lost_below }
+}
+
 // The depth at which these pieces end.
 spec fn reached(span: Span, pieces: [Placed]) -> Int {
   if pieces.size == 0 { span.top } else { pieces[pieces.size - 1].bottom }
@@ -58,6 +63,8 @@ pub fn Placement.stack(span: Span, lengths: [Millimetres], lost_above: [Millimet
   claim every i, piece in result.pieces {
     piece.bottom - piece.top == lengths[i] and piece.lost_above == lost_above[i]
   }
+
+  claim result.lost_below == span.bottom - span.top - lengths.sum() - lost_above.sum()
 
   var pieces = List<Placed>(), depth: Int = span.top
   for at, length in lengths {
