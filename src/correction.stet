@@ -31,7 +31,10 @@ pub fn correct(run: Run, rulebook: Rulebook) -> Outcome {
     every i, placed in placement.pieces { placed.length() == run.pieces[i].length_mm }
   }
 
-  // Any other run is refused for its marks just if they can't be true, and for the right reason.
+  // Its depths follow from its measured lengths and the loss at each place.
+  claim if succeeds and result is :corrected(placement) { is_laid_out(run, placement) }
+
+  // A run in order is refused for its marks just if they can't be true, and for the right reason.
   claim if run.order is :in_order(_) {
     (succeeds and result is :uncorrected(:marks_conflict(_))) == not can_be_true(run)
   }
@@ -116,11 +119,27 @@ pub fn correct(run: Run, rulebook: Rulebook) -> Outcome {
       lost = marks.losses(run, gaps[..rocks.size], rest)
       placement = Placement.stack(span, lengths, lost[..lengths.size])
       prove every place in 0..=lengths.size { placement.lost_at(place) == lost[place] }
+      prove every place in 0..=lengths.size { lost[place] >= logged_loss(run, place) }
       :corrected(placement)
     }
     :no_rule(rock) => :uncorrected(:no_rule(rock))
     :library_failed => :uncorrected(:library_failed)
   }
+}
+
+pub spec fn is_laid_out(run: Run, placement: Placement) -> Bool {
+  (top, length) = (run.top.depth_mm, run.bottom.depth_mm - run.top.depth_mm)
+  placement.span.top == top
+    and placement.pieces.size == run.pieces.size
+    and every i, placed in placement.pieces {
+      if measured(run) < length {
+        placed.bottom - placed.top == run.pieces[i].length_mm
+      } else {
+        measured(run) > 0
+          and placed.lost_above == 0
+          and placed.bottom - top == marks.measured_above(run, i + 1) * length / measured(run)
+      }
+    }
 }
 
 spec fn measured(run: Run) -> Int { run.pieces.sum(piece => piece.length_mm) }

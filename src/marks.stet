@@ -266,6 +266,31 @@ pub spec fn loss_due(run: Run, gaps: [Millimetres], rest: Int, place: Int) -> In
     + if moves(run, run.pieces.size, place) { rest - gaps.sum() } else { 0 }
 }
 
+// With no marks, the rules see every piece, and each gap stays where they put it.
+pub proof fn unmarked_run_follows_the_rules(run: Run, gaps: [Millimetres], rest: Int) {
+  require gaps.size == run.pieces.size and not run.next_fits
+  require every piece in run.pieces {
+    piece.fits is none and piece.lost_above_mm is none and piece.lost_below_mm is none
+  }
+
+  claim can_be_true(run) and has_open_place(run) and all_logged_loss(run) == 0
+  claim stick_tops(run) == range_list(0, run.pieces.size)
+  claim every place, gap in gaps { loss_due(run, gaps, rest, place) == gap }
+
+  prove every place in 0..=run.pieces.size { is_open(run, place) and logged_loss(run, place) == 0 }
+  prove is_open(run, 0)
+  prove stick_tops(run) == range_list(0, run.pieces.size)
+  prove every j in 0..=run.pieces.size {
+    every i in 0..j { measured_above(run, i) < measured_above(run, j) }
+  }
+
+  prove every from in 0..=run.pieces.size {
+    every to in 0..=run.pieces.size { moves(run, from, to) == (from == to) }
+  }
+
+  prove every place, gap in gaps { moved_to(run, gaps, place) == gap }
+}
+
 spec fn rises(numbers: [Int]) -> Bool {
   every j in 0..numbers.size {
     every i in 0..j { numbers[i] < numbers[j] }

@@ -64,6 +64,10 @@ pub fn Placement.stack(span: Span, lengths: [Millimetres], lost_above: [Millimet
     piece.bottom - piece.top == lengths[i] and piece.lost_above == lost_above[i]
   }
 
+  claim every i, piece in result.pieces {
+    piece.bottom == span.top + lengths[..i + 1].sum() + lost_above[..i + 1].sum()
+  }
+
   claim result.lost_below == span.bottom - span.top - lengths.sum() - lost_above.sum()
 
   var pieces = List<Placed>(), depth: Int = span.top
@@ -88,6 +92,12 @@ pub fn Placement.squeeze(span: Span, lengths: [Millimetres]) -> Placement {
     is_fair_share(piece.bottom - piece.top, lengths[i], lengths.sum(), span.bottom - span.top)
   }
 
+  // Each piece ends at its running total's share, so how the core above it is broken doesn't
+  // matter.
+  claim every i, piece in result.pieces {
+    piece.bottom - span.top == lengths[..i + 1].sum() * span.length() / lengths.sum()
+  }
+
   Placement.stack(span, shrink(lengths, span.length()), List.filled(lengths.size, 0))
 }
 
@@ -100,6 +110,9 @@ fn shrink(lengths: [Millimetres], target: Length) -> List<Millimetres> {
   proved require lengths.sum() >= target
   claim result.size == lengths.size and result.sum() == target
   claim every i, share in result { is_fair_share(share, lengths[i], lengths.sum(), target) }
+  claim every count in 0..=result.size {
+    result[..count].sum() == lengths[..count].sum() * target / lengths.sum()
+  }
 
   // What rounding takes from one piece is carried to the next, so that no millimetre goes missing.
   measured: Int = lengths.sum()
@@ -107,6 +120,9 @@ fn shrink(lengths: [Millimetres], target: Length) -> List<Millimetres> {
   for at, length in lengths {
     invariant shares.size == at and 0 <= carry < measured
     invariant shares.sum() * measured + carry == target * lengths[..at].sum()
+    invariant every count in 0..=at {
+      shares[..count].sum() == lengths[..count].sum() * target / measured
+    }
 
     due = length * target + carry
     shares.push(due / measured)
