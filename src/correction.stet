@@ -103,6 +103,9 @@ pub fn correct(run: Run, rulebook: Rulebook) -> Outcome {
     return :uncorrected(:marks_conflict(conflict))
   }
 
+  // So a run that isn't short has no logged loss anywhere.
+  prove every place in 0..=lengths.size { logged_loss(run, place) <= max(shortfall, 0) }
+
   if shortfall <= 0 { return :corrected(Placement.squeeze(span, lengths)) }
 
   rocks = marks.sticks(run).map(first => run.pieces[first].rock)
@@ -119,7 +122,6 @@ pub fn correct(run: Run, rulebook: Rulebook) -> Outcome {
       lost = marks.losses(run, gaps[..rocks.size], rest)
       placement = Placement.stack(span, lengths, lost[..lengths.size])
       prove every place in 0..=lengths.size { placement.lost_at(place) == lost[place] }
-      prove every place in 0..=lengths.size { lost[place] >= logged_loss(run, place) }
       :corrected(placement)
     }
     :no_rule(rock) => :uncorrected(:no_rule(rock))

@@ -17,7 +17,6 @@ pub fn breaks_a_fit(run: Run) -> Bool {
   claim result == (shortfall_of(run) > 0 and not has_open_place(run))
 
   prove every at, piece in run.pieces { is_open(run, at) == (piece.fits != :yes) }
-  prove is_open(run, run.pieces.size) == not run.next_fits
   run.next_fits
     and run.pieces.all(piece => piece.fits == :yes)
     and run.measured_mm() < run.bottom.depth_mm - run.top.depth_mm
@@ -43,21 +42,10 @@ pub fn conflict(run: Run, shortfall: Int) -> Conflict? {
   claim if result is some(found) { has_conflict(run, found) }
 
   for at, piece in run.pieces {
-    invariant every i in 0..at { not logs_at_closed_place(run, i) }
-
-    prove if logs_at_closed_place(run, at) {
-      (logged_loss(run, at) > 0 and not is_open(run, at))
-        or (logged_loss(run, at + 1) > 0 and not is_open(run, at + 1))
-    }
-
     if ((piece.lost_above_mm else 0) > 0 and is_closed(run, at))
         or ((piece.lost_below_mm else 0) > 0 and is_closed(run, at + 1)) {
       return :at_closed_place(piece)
     }
-  }
-
-  prove every place in 0..=run.pieces.size {
-    not logs_at_closed_place(run, place - 1) and not logs_at_closed_place(run, place)
   }
 
   logged = logged_mm(run)

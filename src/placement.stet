@@ -73,6 +73,8 @@ pub fn Placement.stack(span: Span, lengths: [Millimetres], lost_above: [Millimet
   var pieces = List<Placed>(), depth: Int = span.top
   for at, length in lengths {
     invariant pieces.size == at and depth == reached(span, pieces)
+
+    // The depth reached is the top, plus all the core and the loss so far.
     invariant depth == span.top + lengths[..at].sum() + lost_above[..at].sum()
 
     top = depth + lost_above[at]

@@ -61,8 +61,6 @@ pub proof fn splitting_keeps_the_losses(
     loss_due(split, gaps, rest, shifted(place, at)) == loss_due(whole, gaps, rest, place)
   }
 
-  places_are_kept(whole, split, at)
-  prove every from: Int { not moves(split, from, at + 1) }
   prove every place in 0..=whole.pieces.size {
     loss_due(split, gaps, rest, shifted(place, at)) == loss_due(whole, gaps, rest, place)
   } by {
@@ -126,7 +124,6 @@ proof fn depths_are_kept(
   if i > 0 { depths_are_kept(whole, split, at, before, after, i - 1) }
   splitting_keeps_the_question(whole, split, at)
   place_is_kept(whole, split, at, i + 1)
-  prove after.lost_at(shifted(i, at)) == before.lost_at(i)
 }
 
 spec fn is_same_place(whole: Run, place: Int, split: Run, other: Int) -> Bool {
@@ -162,12 +159,6 @@ proof fn places_are_kept(whole: Run, split: Run, at: Int) {
     is_same_place(whole, place, split, shifted(place, at))
   } by {
     place_is_kept(whole, split, at, place)
-  }
-
-  prove every place in at + 2..=split.pieces.size {
-    is_same_place(whole, place - 1, split, place)
-  } by {
-    place_is_kept(whole, split, at, place - 1)
   }
 }
 
@@ -212,7 +203,6 @@ proof fn moved_loss_is_kept(whole: Run, split: Run, at: Int, gaps: [Millimetres]
   claim moved_to(split, gaps, shifted(to, at)) == moved_to(whole, gaps, to)
 
   sticks_are_kept(whole, split, at, whole.pieces.size)
-  prove stick_tops(split) == stick_tops(whole).map(place => shifted(place, at))
   prove every from in stick_tops(whole) {
     moves(split, shifted(from, at), shifted(to, at)) == moves(whole, from, to)
   } by {
