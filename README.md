@@ -20,8 +20,9 @@ prints this table. With `--out FILE` it's saved instead, whole or not at all.
     2,piece,2,0,SST,620,14400,15000,600,20,
 
 A piece that can't be corrected has the kind `uncorrected`, no depths, and a `problem`:
-`blocks_out_of_order`, `library_failed`, `no_rule` or `outside_blocks`. Standard error has a line for
-each such run, and a summary. These begin with `reconcile:`, and a crash's trace doesn't.
+`blocks_out_of_order`, `marks_conflict`, `library_failed`, `no_rule` or `outside_blocks`. Standard
+error has a line for each such run, and a summary. These begin with `reconcile:`, and a crash's trace
+doesn't.
 
 If a run is later in the boxes than another, and shallower, the logs can't tell which is wrong. So if
 both pass the other tests of block order, which are in NOTES.md, both are `blocks_out_of_order`, and
@@ -49,7 +50,8 @@ position, and the upper one has to be logged first.
 
 - **Blocks** is a CSV file with `box`, `position_mm` and `depth_mm`. The first block marks where
   coring began, and each later one ends a run.
-- **Pieces** is a CSV file with `box`, `position_mm`, `length_mm` and `rock`.
+- **Pieces** is a CSV file with `box`, `position_mm`, `length_mm` and `rock`, and any of the three
+  columns of marks below.
 - **Rules** is an ordinary file, not a pipe, with a line `CODE PLACE WEIGHT [MAX_MM]` for each rock,
   and `*` for any other. Each piece takes a share of its run's loss by weight, up to its maximum, and
   that goes `above`, `below` or `around` it. Loss that no piece takes goes to the bottom of the run.
@@ -57,6 +59,51 @@ position, and the upper one has to be logged first.
 
 The library crashes on a rock code that isn't 1 to 8 ASCII letters and digits. It runs in a process
 of its own, so that costs one run. The rules are then loaded again, and the batch goes on.
+
+## Marking what fits, and where core was lost
+- `fits` is `yes` or `y` if this piece's upper end fits the piece before it in the boxes, and
+  otherwise `no` or `n`, in either case.
+- `lost_above_mm` and `lost_below_mm` are logged loss just above or below this piece, in its own run,
+  from 0 to 2,147,483,647.
+
+An empty cell is no mark. Any other value stops the command with 2, and so does one of these headings
+in another case, such as `Fits`. With example/marked_pieces.csv as the log of pieces,
+
+    box,position_mm,length_mm,rock,fits,lost_above_mm,lost_below_mm
+    1,40,300,SST,,,
+    1,340,320,SST,yes,,
+    1,670,250,COAL,yes,,70
+    1,930,420,GR,no,,
+    1,1400,930,SH,,,
+    2,0,620,SST,yes,,
+
+the command above prints this table. Run 1 is 210 mm short, and 70 mm of that was logged. The two
+pieces of sandstone take one share of the rest. The 80 mm that the rules put between them and the
+coal moves below the coal, where a `lost` row's `measured_mm` shows the part that was logged.
+
+    run,kind,box,position_mm,rock,measured_mm,top_mm,bottom_mm,length_mm,expansion_mm,problem
+    1,piece,1,40,SST,300,12000,12300,300,0,
+    1,piece,1,340,SST,320,12300,12620,320,0,
+    1,piece,1,670,COAL,250,12620,12870,250,0,
+    1,lost,,,,70,12870,13080,210,,
+    1,piece,1,930,GR,420,13080,13500,420,0,
+    2,piece,1,1400,SH,930,13500,14400,900,30,
+    2,piece,2,0,SST,620,14400,15000,600,20,
+
+A run has a place for loss above each piece, and one at its bottom. A place is closed if the next
+piece in the boxes fits, even if that piece is in a later run, uncorrected or outside the blocks.
+Other places are open. Fits change nothing in a run that isn't short. In one that is:
+
+1. Logged loss goes where it was logged. Two amounts at one place add up.
+2. The rules share out any that's left of the shortfall. Neighbours in the run that fit and have the
+   same rock code, in either case, count as one piece, with one share and one maximum.
+3. Whatever that puts at a closed place moves, whole, to the run's nearest open place, by the
+   measured length of core between them. A tie goes to the deeper, and no maximum limits this.
+4. If the run has no open place, all its loss goes to its bottom. It's flagged `broken_fit`, in the
+   same way as for its recovery, unless it has a recovery flag.
+
+A run is left uncorrected, as `marks_conflict`, if it logs loss at a closed place, or more loss than
+it's short of. `blocks_out_of_order` comes before that. Recovery counts only the pieces.
 
 ## What's proved, and what isn't
 The proofs begin with the rows that the CSV reader gives, and end with the rows that the CSV writer
@@ -66,6 +113,7 @@ is given. They hold whatever the library answers, for a batch that runs to its e
 - The batch works through all the blocks and pieces that were read. No two pieces share a position.
 - Each pair of blocks that are neighbours in the boxes makes a run. Every piece is kept once, in box
   order, in the run that it lies in. A piece is called outside the blocks only if it is.
+- A run's bottom is closed just if the next piece in the boxes fits, wherever that piece is.
 - A run's blocks count as out of order just if one of these is true, so blocks that only get deeper
   spoil no run.
   - The bottom one is no deeper than the top, another block's depth is between them, or another run
@@ -77,17 +125,29 @@ is given. They hold whatever the library answers, for a batch that runs to its e
 - Every corrected piece lies between its run's blocks. The pieces keep their order and never overlap.
 - A run's corrected lengths and lost core add up to exactly its block-to-block length.
 - A run whose blocks are out of order is reported and left uncorrected.
-- Any other run that isn't short is corrected, with no lost core. No piece grows, and each is within
-  a millimetre of its share of the run.
-- The library is asked only about short runs, with their own rocks and shortfall. If an answer comes
-  back, the run is corrected. Its pieces keep their measured lengths, each has the lost core above it
-  that the library gave, and the rest is at the bottom.
-- A corrected run is flagged just when its recovery is outside the limits, as low or high, on every
-  one of its rows. An uncorrected run never is. The limits have no part in placing the pieces.
+- Any other run is left as `marks_conflict` just if it logs loss at a closed place, or more than its
+  shortfall. The reason is the first piece that logs such a loss, or else the two lengths.
+- Of the rest, a run that isn't short is corrected, with no lost core. No piece grows, and each is
+  within a millimetre of its share of the run.
+- A short run whose loss was all logged is corrected, with just that loss. The library is asked only
+  about other short runs, with the loss that wasn't logged and their own rocks, counted as in step 2.
+  If an answer comes back, the run is corrected. Its pieces keep their measured lengths, and each
+  place has exactly the loss that the four steps give it. With no marks, that's what the library
+  gave, with the rest at the bottom.
+- Lost core never lies between two pieces that fit, except at the bottom of a flagged run.
+- In a corrected run, every place has at least the loss that was logged there.
+- If a piece of a run is logged as two that fit, with the same rock, total length and outer marks,
+  the run keeps its recovery, its marks conflict just if they did, and it has an open place just if
+  it had one. The library is asked the same question. Given the same answer, every place has the
+  same loss, and every other piece has the same depths.
+- A corrected run is flagged just when its recovery is outside the limits, as low or high, or else
+  it's short with no open place. The flag is on every one of its rows. An uncorrected run is never
+  flagged. The limits have no part in placing the pieces.
 
 **The table and the reports**
 - Every piece has exactly one row, in box order, with its own measurements. A corrected piece's row
   has its own depths and expansion, and an uncorrected one's has none.
+- Each place with loss has one `lost` row, which shows the part that was logged, if any was.
 - A corrected run's rows go from its top block to its bottom one, with no gap and no overlap.
 - Corrected depths never go back up the hole, from the table's first row to its last.
 - Each run that's left uncorrected or flagged gets one report, and no other run gets any. Pieces
@@ -109,7 +169,10 @@ with the first. It has 32 bits, so it notices an edit, but not a file that was c
 - The C library and its glue: reading the rules, and sharing out the loss by them.
 - That a good answer does come back from the library's process, and that after a crash the rules are
   loaded again. test/crash.sh and test/large.sh crash the real library.
-- Opening the right files and parsing their CSV, and writing the rows as CSV to the output.
+- Opening the right files and parsing their CSV, with the marks and their headings, and writing the
+  rows as CSV to the output.
+- That logging a piece as two changes no other row of the whole table. The proof is of its own run,
+  and takes the library's answer as given.
 - Reading the two limits from the command line, and their defaults.
 - Finding the line of a byte that isn't UTF-8.
 - That sound input is accepted, so that the batch begins at all.
@@ -119,4 +182,4 @@ with the first. It has 32 bits, so it notices an edit, but not a file that was c
 
 src/model.tests is a plain version of the whole command. On generated holes, the table, the reports
 and the exit code have to match it exactly. A hole of 500,000 pieces with 200 crashes takes about 4
-seconds and 75 MB.
+seconds and 100 MB. One run of 500,000 pieces that fit takes about a second and 155 MB.

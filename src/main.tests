@@ -640,6 +640,28 @@ test "an empty run between two pieces that fit is flagged, whatever recovery is 
     """
 }
 
+test "the marked log in README.md gives its table" {
+  pieces = """
+    1,40,300,SST,,,
+    1,340,320,SST,yes,,
+    1,670,250,COAL,yes,,70
+    1,930,420,GR,no,,
+    1,1400,930,SH,,,
+    2,0,620,SST,yes,,
+    """
+  expect reconcile_marked(example_blocks, all_marks, pieces) == 0
+  expect Stdout.out == header + """
+    1,piece,1,40,SST,300,12000,12300,300,0,
+    1,piece,1,340,SST,320,12300,12620,320,0,
+    1,piece,1,670,COAL,250,12620,12870,250,0,
+    1,lost,,,,70,12870,13080,210,,
+    1,piece,1,930,GR,420,13080,13500,420,0,
+    2,piece,1,1400,SH,930,13500,14400,900,30,
+    2,piece,2,0,SST,620,14400,15000,600,20,
+
+    """
+}
+
 // What a geologist finds next in the boxes. A block's depth is a step from the one before.
 type Found = block(Step) | piece(ShortLength, Rock)
 type Step = Int where -10 <= it <= 60
