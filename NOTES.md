@@ -1,7 +1,9 @@
 # Notes
 
 ## Open questions about the spec
-None.
+- Should `--min-gap` close up a short gap that holds logged loss? Its ticket closes any short gap, but
+  rule 12 keeps logged loss where it was logged, and the ticket doesn't name that rule. So for now
+  such a gap stays, and the table can still have a `lost` row under the minimum there.
 
 ## Rules that must always hold
 1. Every corrected piece lies between its run's top and bottom blocks, so no depth crosses a block.
@@ -20,6 +22,8 @@ None.
 12. In a corrected run, every place has at least the loss that was logged there.
 13. Logging a piece as two that fit, with the same rock, run, total length and outer marks, changes
     no other row of the table.
+14. `--min-gap` never moves a piece by more than its value.
+15. `--min-gap` changes no piece's length, and no run's total of lost core.
 
 ## Other rules
 - The log of blocks begins with one for the depth where coring began, which is the first run's top.
@@ -52,6 +56,8 @@ None.
   ignored.
 - A run that isn't short, and logs loss at a closed place, is reported for that place and not for the
   two lengths.
+- `--min-gap` never closes up a gap that holds logged loss. The whole gap stays, with any part that the
+  rules put there, and takes the length of closed gaps as any other that's left does.
 - If a short run has both an odd rock code and a rock with no rule, the first of them decides its
   problem. A code with a zero byte in it comes before either, and has no rule even if `*` has one.
 - When loss is shared out or pieces shrink, each running total is rounded down to a millimetre.
