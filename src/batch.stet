@@ -7,6 +7,7 @@ import ./hole { Hole, Piece, Run }
 import ./marks
 import ./recovery { Flag, Limits, is_over, is_under }
 import ./rulebook { Rulebook }
+import ./small_gaps { MinGap }
 
 // Lost core and expansion are counted only in the runs that were corrected.
 pub data Totals {
@@ -35,6 +36,7 @@ pub fn reconcile(
   hole: Hole,
   rulebook: Rulebook,
   limits: Limits,
+  min_gap: MinGap,
   add: fn([u8]) fails io.Error,
 ) -> Totals {
   // The table has the pieces before the blocks, each run in turn, and the pieces after the blocks.
@@ -59,7 +61,7 @@ pub fn reconcile(
   }
 
   // Every run is judged by these limits, and one that's outside them never passes unnoticed.
-  claim before reconcile_run(_, _, given, _) { given == limits }
+  claim before reconcile_run(_, _, given, _, _) { given == limits }
   claim if succeeds and result.flagged_runs == 0 and result.uncorrected_runs == 0 {
     every run in hole.runs {
       not is_under(run, limits.min) and not is_over(run, limits.max)
@@ -91,7 +93,7 @@ pub fn reconcile(
     invariant totals.has_sums_so_far()
     invariant every write(_, earlier, _) returned _ { are_above_runs(earlier, hole, at) }
 
-    write(edit encoder, reconcile_run(run, rulebook, limits, edit totals), add)
+    write(edit encoder, reconcile_run(run, rulebook, limits, min_gap, edit totals), add)
   }
 
   report_strays(hole.after_blocks, "after the last block")
@@ -100,15 +102,21 @@ pub fn reconcile(
 }
 
 // Corrects, flags or reports one run, adds it to the totals, and returns its rows.
-fn reconcile_run(run: Run, rulebook: Rulebook, limits: Limits, edit totals: Totals) -> List<Row> {
+fn reconcile_run(
+  run: Run,
+  rulebook: Rulebook,
+  limits: Limits,
+  min_gap: MinGap,
+  edit totals: Totals,
+) -> List<Row> {
   // The rows show this run's own outcome, which the limits have no part in, and its own flag.
   claim if succeeds {
-    last correction.correct(run, _) returned outcome
+    last correction.correct(run, _, _) returned outcome
       and are_run_rows(result, run, outcome, flag_due(run, outcome, limits))
   }
 
   // Lost core is never at a closed place, except at the bottom of a run whose rows are all flagged.
-  claim if succeeds and last correction.correct(run, _) returned :corrected(placement) {
+  claim if succeeds and last correction.correct(run, _, _) returned :corrected(placement) {
     every place in 0..=run.pieces.size {
       if placement.lost_at(place) > 0 and not marks.is_open(run, place) {
         place == run.pieces.size and every row in result { row.problem is not none }
@@ -117,7 +125,7 @@ fn reconcile_run(run: Run, rulebook: Rulebook, limits: Limits, edit totals: Tota
   }
 
   // The run is reported once if it's left uncorrected, and only for the problem that it had.
-  claim after correction.correct(_, _) returned :uncorrected(problem) {
+  claim after correction.correct(_, _, _) returned :uncorrected(problem) {
     report_run(run, problem) called
   }
 
@@ -128,19 +136,19 @@ fn reconcile_run(run: Run, rulebook: Rulebook, limits: Limits, edit totals: Tota
   claim report_run.calls.size <= 1
   claim before report_run(reported, problem) {
     reported == run
-      and last correction.correct(run, _) returned outcome
+      and last correction.correct(run, _, _) returned outcome
       and outcome == :uncorrected(problem)
   }
 
   // It's reported as flagged once if it has a flag, and otherwise never.
   claim if succeeds {
-    last correction.correct(run, _) returned outcome
+    last correction.correct(run, _, _) returned outcome
       and report_flag.calls.size == if flag_due(run, outcome, limits) is none { 0 } else { 1 }
   }
 
   claim before report_flag(reported, flag, _) {
     reported == run
-      and last correction.correct(run, _) returned outcome
+      and last correction.correct(run, _, _) returned outcome
       and flag_due(run, outcome, limits) == flag
   }
 
@@ -153,7 +161,7 @@ fn reconcile_run(run: Run, rulebook: Rulebook, limits: Limits, edit totals: Tota
       and totals.expansion_mm == old totals.expansion_mm + expansion_in(result)
   }
 
-  outcome = correction.correct(run, rulebook)
+  outcome = correction.correct(run, rulebook, min_gap)
   flag = if outcome is :corrected(_) { flag_of(run, limits) } else { none }
   rows = depth_table.run_rows(run, outcome, flag)
   match outcome {
@@ -196,7 +204,9 @@ spec fn is_part(rows: [Row], hole: Hole, part: Int) -> Bool {
   if part == 0 {
     are_stray_rows(rows, hole.before_blocks)
   } else if part <= hole.runs.size {
-    last reconcile_run(run, _, _, _) returned made and run == hole.runs[part - 1] and made == rows
+    last reconcile_run(run, _, _, _, _) returned made
+      and run == hole.runs[part - 1]
+      and made == rows
   } else {
     are_stray_rows(rows, hole.after_blocks)
   }

@@ -4,6 +4,7 @@ import ./hole { Run }
 import ./marks { Conflict, all_logged_loss, can_be_true, is_open, logged_loss, stick_tops }
 import ./placement { Millimetres, Placement, is_fair_share }
 import ./rulebook { Advice, Rulebook }
+import ./small_gaps { MinGap }
 
 pub type Problem =
   | out_of_order(Disorder)
@@ -13,7 +14,7 @@ pub type Problem =
 
 pub type Outcome = corrected(Placement) | uncorrected(Problem)
 
-pub fn correct(run: Run, rulebook: Rulebook) -> Outcome {
+pub fn correct(run: Run, rulebook: Rulebook, min_gap: MinGap = 0) -> Outcome {
   // A run whose blocks are out of order is left uncorrected.
   claim if run.order is :out_of_order(why) {
     succeeds and result == :uncorrected(:out_of_order(why))
@@ -119,7 +120,8 @@ pub fn correct(run: Run, rulebook: Rulebook) -> Outcome {
   match advice {
     :gaps(gaps) => {
       // The last gap needn't be passed, since all that's left over goes to the bottom.
-      lost = marks.losses(run, gaps[..rocks.size], rest)
+      var lost = marks.losses(run, gaps[..rocks.size], rest)
+      small_gaps.close_up(run, edit lost, min_gap)
       placement = Placement.stack(span, lengths, lost[..lengths.size])
       prove every place in 0..=lengths.size { placement.lost_at(place) == lost[place] }
       :corrected(placement)

@@ -1,5 +1,5 @@
 // reconcile --rules FILE --blocks FILE --pieces FILE [--out FILE] [--min-recovery P]
-//   [--max-recovery P]
+//   [--max-recovery P] [--min-gap MM]
 //
 // Exits with 0 if everything was corrected and nothing flagged, with 1 if the table is complete but
 // some of the hole is uncorrected or flagged, and with 2 if there's no complete table.
@@ -12,6 +12,7 @@ import ./hole { Hole }
 import ./logs
 import ./recovery { Limits, MaxPercent, MinPercent }
 import ./rulebook { Rulebook, RulesChanged }
+import ./small_gaps { MinGap }
 
 // Corrects the depths of a hole's core pieces, so that each run fits between its depth blocks.
 data Options {
@@ -21,10 +22,11 @@ data Options {
   out: cli.File?,                  // save the depth table here, and don't print it
   min_recovery: MinPercent = 50,   // flag a run whose pieces measure under P% of its length
   max_recovery: MaxPercent = 120,  // flag a run whose pieces measure over P% of its length
+  min_gap: MinGap = 0,             // merge a gap under MM into another, unless it has logged loss
 }
 
 Options is cli.Cli {
-  min_recovery as "--min-recovery P", max_recovery as "--max-recovery P"
+  min_recovery as "--min-recovery P", max_recovery as "--max-recovery P", min_gap as "--min-gap MM"
 }
 
 type Failure { message: LogLine }
@@ -55,7 +57,7 @@ fn refuse_unrepeatable_rules(rules: cli.File) {
 
 fn run(options: Options) -> Totals {
   // The batch works through the hole that the two logs make.
-  claim before batch.reconcile(given, _, _, _) {
+  claim before batch.reconcile(given, _, _, _, _) {
     any Hole.new(blocks, pieces) returned made {
       made == given
         and (any logs.read_blocks returned read { read == blocks })
@@ -64,7 +66,7 @@ fn run(options: Options) -> Totals {
   }
 
   // It flags runs by the limits that were asked for.
-  claim before batch.reconcile(_, _, given, _) {
+  claim before batch.reconcile(_, _, given, _, _) {
     given.min == options.min_recovery and given.max == options.max_recovery
   }
 
@@ -93,7 +95,7 @@ fn run(options: Options) -> Totals {
 
   var totals = Totals {}
   io.save_or_print(options.out?.path(), add => {
-    totals = batch.reconcile(whole_hole, rulebook, limits, add)
+    totals = batch.reconcile(whole_hole, rulebook, limits, options.min_gap, add)
   })
 
   totals
