@@ -1094,6 +1094,11 @@ test "the made-up holes have every kind of case" {
   }
 }
 
+// Most gaps of the made-up holes are under 400 mm, and many are round.
+fn random_min_gap(edit rng: random.Rng) -> Int {
+  if rng.below(2) == 0 { rng.below(400) } else { [1, 25, 50, 51, 100, 101, 10_000][rng.below(7)] }
+}
+
 test "a marked hole agrees with the plain model too" (
   seed: u64,
   has_sound_blocks: Bool,
@@ -1105,11 +1110,13 @@ test "a marked hole agrees with the plain model too" (
   if not has_sound_blocks { mark_at_random(edit boxes, edit rng) }
 
   (blocks, pieces) = shuffled_logs(boxes, edit rng, has_marks: true)
-  expected = model.expected(boxes, has_default_rule, least, 120)
+  min_gap = each(0, random_min_gap(edit rng))
+  expected = model.expected(boxes, has_default_rule, least, 120, min_gap)
   sim.allow_panics(expected.log.count(line => line.contains("the rules library failed")))
 
   rules = if has_default_rule { "site.rules" } else { "no_default.rules" }
-  exit_code = reconcile_marked(blocks, all_marks, pieces, "--min-recovery {least}", rules)
+  options = "--min-recovery {least} --min-gap {min_gap}"
+  exit_code = reconcile_marked(blocks, all_marks, pieces, options, rules)
   expect Stdout.out.utf8_lossy() == header + expected.rows
   expect Log.lines == expected.log
   expect exit_code == expected.exit_code
@@ -1138,10 +1145,10 @@ test "the made-up marked holes have every kind of case" {
 }
 
 // Returns the table for these boxes, with the real library.
-fn printed_rows(boxes: Boxes, edit rng: random.Rng) -> List<Printed> {
+fn printed_rows(boxes: Boxes, min_gap: Int, edit rng: random.Rng) -> List<Printed> {
   (blocks, pieces) = shuffled_logs(boxes, edit rng, has_marks: true)
   printed_before = Stdout.out.size
-  expect reconcile_marked(blocks, all_marks, pieces) < 2
+  expect reconcile_marked(blocks, all_marks, pieces, "--min-gap {min_gap}") < 2
   csv.decode<Printed>(Stdout.out[printed_before..].utf8_lossy(), ',')
 }
 
@@ -1150,7 +1157,8 @@ test "the printed table never opens a fit unflagged, or drops logged loss" (seed
   var rng = random.new(seed)
   boxes = random_marked_boxes(edit rng)
   sim.allow_panics(boxes.pieces.count(piece => piece.rock.is_odd))
-  rows = printed_rows(boxes, edit rng)
+  min_gap = each(0, random_min_gap(edit rng))
+  rows = printed_rows(boxes, min_gap, edit rng)
 
   var next = 0  // The index of the next piece in the boxes.
   for i, row in rows {
@@ -1181,7 +1189,8 @@ test "logging a piece as two that fit changes no other row" (seed: u64)
   if boxes.pieces.is_empty() { return }
 
   sim.allow_panics(2 * boxes.pieces.count(piece => piece.rock.is_odd))
-  before = printed_rows(boxes, edit rng)
+  min_gap = each(0, random_min_gap(edit rng))
+  before = printed_rows(boxes, min_gap, edit rng)
 
   at = rng.below(boxes.pieces.size)
   whole = boxes.pieces[at]
@@ -1195,9 +1204,62 @@ test "logging a piece as two that fit changes no other row" (seed: u64)
     lost_above: 0,
   })
 
-  after = printed_rows(boxes, edit rng)
+  after = printed_rows(boxes, min_gap, edit rng)
   row = List.filled_by(before.size, i => i).filter(i => before[i].kind != "lost")[at]
   expect after[..row] == before[..row] and after[row + 2..] == before[row + 1..]
   expect after[row].top_mm == before[row].top_mm
     and after[row + 1].bottom_mm == before[row].bottom_mm
+}
+
+fn lost_in_run(rows: [Printed], run: Int) -> Int {
+  rows.filter(row => row.run == run and row.kind == "lost").sum(row => row.length_mm else 0)
+}
+
+test "--min-gap moves no piece by more than its value, and changes nothing else but gaps" (
+  seed: u64,
+) with LostCore = PanicsOnOddCodes {} {
+  var rng = random.new(seed)
+  boxes = random_marked_boxes(edit rng)
+  min_gap = random_min_gap(edit rng)
+  sim.allow_panics(2 * boxes.pieces.count(piece => piece.rock.is_odd))
+  before = printed_rows(boxes, 0, edit rng)
+  reports = copy Log.lines
+  after = printed_rows(boxes, min_gap, edit rng)
+  expect Log.lines == reports + reports
+
+  (pieces_before, pieces_after) =
+    (before.filter(row => row.kind != "lost"), after.filter(row => row.kind != "lost"))
+  expect pieces_after.size == pieces_before.size
+  for i, row in pieces_after {
+    was = pieces_before[i]
+    expect Printed { ..row, top_mm: was.top_mm, bottom_mm: was.bottom_mm } == was
+    expect ((row.top_mm else 0) - (was.top_mm else 0)).abs() <= min_gap
+    expect ((row.bottom_mm else 0) - (was.bottom_mm else 0)).abs() <= min_gap
+  }
+
+  for run in 1..boxes.blocks.size { expect lost_in_run(after, run) == lost_in_run(before, run) }
+
+  // A short gap that's left holds logged loss, or is all that its run lost.
+  for row in after {
+    if row.kind == "lost" and row.run is some(run) and (row.length_mm else 0) < min_gap {
+      expect row.measured_mm is not none or row.length_mm == lost_in_run(after, run)
+    }
+  }
+}
+
+test "the made-up marked holes often have gaps to close, and short ones with logged loss" {
+  var rng = random.new(1), changed = 0, with_logged_loss = 0
+  for _ in 0..200 {
+    boxes = random_marked_boxes(edit rng)
+    min_gap = random_min_gap(edit rng)
+    rows = model.expected(boxes, true, 50, 120, min_gap).rows
+    if rows != model.expected(boxes, true, 50, 120).rows { changed += 1 }
+    if csv.decode<Printed>(header + rows, ',').any(row => {
+      row.kind == "lost" and row.measured_mm is not none and (row.length_mm else 0) < min_gap
+    }) {
+      with_logged_loss += 1
+    }
+  }
+
+  expect changed >= 40 and with_logged_loss >= 10
 }

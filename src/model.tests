@@ -39,7 +39,13 @@ data Fault { name: Text, reason: Text }
 // A place for loss. `core_above` is the measured length of the run's pieces above it.
 data Place { core_above: Int, is_open: Bool, logged: Int, lost: Int = 0 }
 
-pub fn expected(boxes: Boxes, has_default_rule: Bool, least: Int, most: Int) -> Expected {
+pub fn expected(
+  boxes: Boxes,
+  has_default_rule: Bool,
+  least: Int,
+  most: Int,
+  min_gap: Int = 0,
+) -> Expected {
   var expected = Expected {}, corrected = 0, flagged = 0, lost = 0, expansion = 0
   runs = max(boxes.blocks.size - 1, 0)
   expected.add_strays(boxes.after_block(0), "before the first block")
@@ -64,7 +70,8 @@ pub fn expected(boxes: Boxes, has_default_rule: Bool, least: Int, most: Int) -> 
     var alone = Expected {}
     if shortfall > 0 {
       lost += shortfall
-      alone.add_short_run(number, top.depth, pieces, with_loss(places, pieces, rest))
+      settled = without_small_gaps(with_loss(places, pieces, rest), min_gap)
+      alone.add_short_run(number, top.depth, pieces, settled)
     } else {
       expansion -= shortfall
       alone.add_full_run(number, top.depth, bottom.depth, pieces)
@@ -271,6 +278,27 @@ fn with_loss(take places: List<Place>, pieces: [BoxedPiece], rest: Int) -> List<
   for edit place in places { place.lost += place.logged }
   places
 }
+
+fn without_small_gaps(take places: List<Place>, min_gap: Int) -> List<Place> {
+  gaps = List.filled_by(places.size, i => i).filter(i => places[i].lost > 0)
+  for n in 1..gaps.size {
+    if places[gaps[n - 1]].is_too_short(min_gap) {
+      moved = replace(edit places[gaps[n - 1]].lost, 0)
+      places[gaps[n]].lost += moved
+    }
+  }
+
+  if gaps.last() is some(last)
+      and places[last].is_too_short(min_gap)
+      and places[..last].find_last_where(place => place.lost > 0) is some(above) {
+    moved = replace(edit places[last].lost, 0)
+    places[above].lost += moved
+  }
+
+  places
+}
+
+fn Place.is_too_short(self, min_gap: Int) -> Bool { @lost < min_gap and @logged == 0 }
 
 fn Expected.add_short_run(edit self, run: Int, top: Int, pieces: [BoxedPiece], places: [Place]) {
   var reached = top
