@@ -68,6 +68,9 @@ pub fn reconcile(
     }
   }
 
+  // Every run's gaps are closed up to the same minimum.
+  claim before correction.correct(_, _, given) { given == min_gap }
+
   // It stops early just if the table can't be written, or the rules are no longer the same.
   claim fails == (write failed _ or Rulebook.advise failed _)
 

@@ -4,7 +4,7 @@ import ./hole { Run }
 import ./marks { Conflict, all_logged_loss, can_be_true, is_open, logged_loss, stick_tops }
 import ./placement { Millimetres, Placement, is_fair_share }
 import ./rulebook { Advice, Rulebook }
-import ./small_gaps { MinGap }
+import ./small_gaps { MinGap, gap_due }
 
 pub type Problem =
   | out_of_order(Disorder)
@@ -90,8 +90,27 @@ pub fn correct(run: Run, rulebook: Rulebook, min_gap: MinGap = 0) -> Outcome {
   }
 
   // Whatever it advises is done, and a change of the rules is never passed over.
-  claim every Rulebook.advise returned advice { succeeds and follows(run, result, advice) }
+  claim every Rulebook.advise returned advice { succeeds and follows(run, result, advice, min_gap) }
   claim fails == Rulebook.advise failed _
+
+  // Closing up gaps moves no piece by more than `min_gap`, and with 0 it changes nothing.
+  claim every Rulebook.advise returned advice {
+    if advice is :gaps(gaps) and succeeds and result is :corrected(placement) {
+      is_near(run, placement, advised_losses(run, gaps), min_gap)
+        and if min_gap == 0 {
+          every place, lost in advised_losses(run, gaps) { placement.lost_at(place) == lost }
+        }
+    }
+  }
+
+  // A gap that's shorter than `min_gap` holds logged loss, or is all that the run lost.
+  claim if succeeds and result is :corrected(placement) {
+    every place in 0..=run.pieces.size {
+      if 0 < placement.lost_at(place) < min_gap {
+        logged_loss(run, place) > 0 or placement.lost_at(place) == marks.shortfall_of(run)
+      }
+    }
+  }
 
   span = match run.order {
     :in_order(span) => span
@@ -121,9 +140,16 @@ pub fn correct(run: Run, rulebook: Rulebook, min_gap: MinGap = 0) -> Outcome {
     :gaps(gaps) => {
       // The last gap needn't be passed, since all that's left over goes to the bottom.
       var lost = marks.losses(run, gaps[..rocks.size], rest)
+      spec advised = lost
+      prove advised == advised_losses(run, gaps)
       small_gaps.close_up(run, edit lost, min_gap)
       placement = Placement.stack(span, lengths, lost[..lengths.size])
       prove every place in 0..=lengths.size { placement.lost_at(place) == lost[place] }
+      prove every i, placed in placement.pieces {
+        placed.bottom == span.top + marks.measured_above(run, i + 1) + lost[..i + 1].sum()
+      }
+
+      prove is_near(run, placement, advised, min_gap)
       :corrected(placement)
     }
     :no_rule(rock) => :uncorrected(:no_rule(rock))
@@ -156,14 +182,29 @@ spec fn unlogged(run: Run) -> Int {
   run.bottom.depth_mm - run.top.depth_mm - measured(run) - all_logged_loss(run)
 }
 
-// The last gap is only a lower limit, since loss that the library leaves unassigned joins it.
-spec fn follows(run: Run, outcome: Outcome, advice: Advice) -> Bool {
+// The loss at each place before any gap is closed up. The last of `gaps` is only a lower limit,
+// since loss that the library leaves unassigned joins it.
+spec fn advised_losses(run: Run, gaps: [Millimetres]) -> [Int] {
+  marks.losses_due(run, gaps[..max(gaps.size - 1, 0)], unlogged(run))
+}
+
+// Whether each piece is within `distance` of where these losses would put it.
+spec fn is_near(run: Run, placement: Placement, lost: [Int], distance: Int) -> Bool {
+  lost.size == run.pieces.size + 1
+    and placement.pieces.size == run.pieces.size
+    and every i, placed in placement.pieces {
+      bottom = run.top.depth_mm + marks.measured_above(run, i + 1) + lost[..i + 1].sum()
+      -distance <= placed.bottom - bottom <= distance
+    }
+}
+
+spec fn follows(run: Run, outcome: Outcome, advice: Advice, min_gap: Int) -> Bool {
   match advice {
     :gaps(gaps) => outcome is :corrected(placement)
       and gaps.size == stick_tops(run).size + 1
       and gaps.sum() <= unlogged(run)
       and every place in 0..=run.pieces.size {
-        placement.lost_at(place) == marks.loss_due(run, gaps[..gaps.size - 1], unlogged(run), place)
+        placement.lost_at(place) == gap_due(run, advised_losses(run, gaps), min_gap, place)
       }
     :no_rule(rock) => outcome == :uncorrected(:no_rule(rock))
     :library_failed => outcome == :uncorrected(:library_failed)

@@ -70,6 +70,9 @@ fn run(options: Options) -> Totals {
     given.min == options.min_recovery and given.max == options.max_recovery
   }
 
+  // It closes up gaps to the minimum that was asked for.
+  claim before batch.reconcile(_, _, _, given, _) { given == options.min_gap }
+
   // Unless the rules are missing, they're in an ordinary file, which can be read again.
   claim before Rulebook.open(_) {
     any io.stat(path) returned found {

@@ -254,6 +254,10 @@ pub spec fn loss_due(run: Run, gaps: [Millimetres], rest: Int, place: Int) -> In
     + if moves(run, run.pieces.size, place) { rest - gaps.sum() } else { 0 }
 }
 
+pub spec fn losses_due(run: Run, gaps: [Millimetres], rest: Int) -> [Int] {
+  range_list(0, run.pieces.size + 1).map(place => loss_due(run, gaps, rest, place))
+}
+
 // With no marks, the rules see every piece, and each gap stays where they put it.
 pub proof fn unmarked_run_follows_the_rules(run: Run, gaps: [Millimetres], rest: Int) {
   require gaps.size == run.pieces.size and not run.next_fits
