@@ -3,9 +3,10 @@ import ./correction { is_laid_out }
 import ./hole { Run }
 import ./marks {
   all_logged_loss, can_be_true, has_open_place, is_inside_stick, is_open, logged_loss, loss_due,
-  measured_above, moved_to, moves, stick_tops,
+  losses_due, measured_above, moved_to, moves, stick_tops,
 }
 import ./placement { Millimetres, Placement }
+import ./small_gaps { carried_to, gap_due, is_kept, takes_last_gap }
 
 // Whether `split` is `whole` with piece `at` logged as two that fit.
 pub spec fn is_split(whole: Run, split: Run, at: Int) -> Bool {
@@ -67,6 +68,34 @@ pub proof fn splitting_keeps_the_losses(
     moved_loss_is_kept(whole, split, at, gaps, place)
     moves_are_kept(whole, split, at, whole.pieces.size, place)
   }
+}
+
+// That's still so once the small gaps are closed up.
+pub proof fn splitting_keeps_the_gaps(
+  whole: Run,
+  split: Run,
+  at: Int,
+  gaps: [Millimetres],
+  rest: Int,
+  min_gap: Int,
+) {
+  require is_split(whole, split, at)
+  claim gap_due(split, losses_due(split, gaps, rest), min_gap, at + 1) == 0
+  claim every place in 0..=whole.pieces.size {
+    gap_due(split, losses_due(split, gaps, rest), min_gap, shifted(place, at))
+      == gap_due(whole, losses_due(whole, gaps, rest), min_gap, place)
+  }
+
+  splitting_keeps_the_losses(whole, split, at, gaps, rest)
+  places_are_kept(whole, split, at)
+  gaps_are_kept(
+    whole,
+    split,
+    at,
+    losses_due(whole, gaps, rest),
+    losses_due(split, gaps, rest),
+    min_gap,
+  )
 }
 
 // Given the same losses, every other piece has the same depths, whether or not the run is short.
@@ -207,5 +236,66 @@ proof fn moved_loss_is_kept(whole: Run, split: Run, at: Int, gaps: [Millimetres]
     moves(split, shifted(from, at), shifted(to, at)) == moves(whole, from, to)
   } by {
     moves_are_kept(whole, split, at, from, to)
+  }
+}
+
+// `before` is the loss at each place of `whole`, and `after` that at each place of `split`.
+spec fn have_same_gaps(whole: Run, split: Run, at: Int, before: [Int], after: [Int]) -> Bool {
+  0 <= at < before.size - 1
+    and after.size == before.size + 1
+    and after[at + 1] == 0
+    and every place, lost in before {
+      after[shifted(place, at)] == lost
+        and logged_loss(split, shifted(place, at)) == logged_loss(whole, place)
+    }
+}
+
+proof fn carried_loss_is_kept(
+  whole: Run,
+  split: Run,
+  at: Int,
+  before: [Int],
+  after: [Int],
+  min_gap: Int,
+  place: Int,
+) {
+  require have_same_gaps(whole, split, at, before, after) and 0 <= place <= before.size
+  decreases place
+  claim carried_to(split, after, min_gap, shifted(place, at))
+    == carried_to(whole, before, min_gap, place)
+
+  if place > 0 {
+    carried_loss_is_kept(whole, split, at, before, after, min_gap, place - 1)
+  }
+}
+
+proof fn gaps_are_kept(whole: Run, split: Run, at: Int, before: [Int], after: [Int], min_gap: Int) {
+  require have_same_gaps(whole, split, at, before, after)
+  claim gap_due(split, after, min_gap, at + 1) == 0
+  claim every place in 0..before.size {
+    gap_due(split, after, min_gap, shifted(place, at)) == gap_due(whole, before, min_gap, place)
+  }
+
+  prove every place in 0..=before.size {
+    carried_to(split, after, min_gap, shifted(place, at))
+      == carried_to(whole, before, min_gap, place)
+  } by {
+    carried_loss_is_kept(whole, split, at, before, after, min_gap, place)
+  }
+
+  prove every place in 0..before.size {
+    is_kept(split, after, min_gap, shifted(place, at)) == is_kept(whole, before, min_gap, place)
+  }
+
+  prove every place in 0..after.size {
+    was = if place <= at { place } else { place - 1 }
+    place == at + 1
+      or (after[place] == before[was]
+        and is_kept(split, after, min_gap, place) == is_kept(whole, before, min_gap, was))
+  }
+
+  prove every place in 0..before.size {
+    takes_last_gap(split, after, min_gap, shifted(place, at))
+      == takes_last_gap(whole, before, min_gap, place)
   }
 }
