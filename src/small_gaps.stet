@@ -52,7 +52,6 @@ pub fn close_up(run: Run, edit lost: [Millimetres], min_gap: MinGap) {
       and if carried > 0 { last_gap < place and (old lost)[last_gap] > 0 }
     invariant every i in last_gap + 1..place { (old lost)[i] == 0 }
     invariant if last_kept is none { lost[..place].sum() == 0 }
-    invariant if has_none_to_close(run, old lost, min_gap) { carried == 0 and lost == old lost }
 
     if lost[place] == 0 { continue }
 

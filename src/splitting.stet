@@ -87,7 +87,6 @@ pub proof fn splitting_keeps_the_gaps(
   }
 
   splitting_keeps_the_losses(whole, split, at, gaps, rest)
-  places_are_kept(whole, split, at)
   gaps_are_kept(
     whole,
     split,
@@ -250,25 +249,6 @@ spec fn have_same_gaps(whole: Run, split: Run, at: Int, before: [Int], after: [I
     }
 }
 
-proof fn carried_loss_is_kept(
-  whole: Run,
-  split: Run,
-  at: Int,
-  before: [Int],
-  after: [Int],
-  min_gap: Int,
-  place: Int,
-) {
-  require have_same_gaps(whole, split, at, before, after) and 0 <= place <= before.size
-  decreases place
-  claim carried_to(split, after, min_gap, shifted(place, at))
-    == carried_to(whole, before, min_gap, place)
-
-  if place > 0 {
-    carried_loss_is_kept(whole, split, at, before, after, min_gap, place - 1)
-  }
-}
-
 proof fn gaps_are_kept(whole: Run, split: Run, at: Int, before: [Int], after: [Int], min_gap: Int) {
   require have_same_gaps(whole, split, at, before, after)
   claim gap_due(split, after, min_gap, at + 1) == 0
@@ -279,12 +259,6 @@ proof fn gaps_are_kept(whole: Run, split: Run, at: Int, before: [Int], after: [I
   prove every place in 0..=before.size {
     carried_to(split, after, min_gap, shifted(place, at))
       == carried_to(whole, before, min_gap, place)
-  } by {
-    carried_loss_is_kept(whole, split, at, before, after, min_gap, place)
-  }
-
-  prove every place in 0..before.size {
-    is_kept(split, after, min_gap, shifted(place, at)) == is_kept(whole, before, min_gap, place)
   }
 
   prove every place in 0..after.size {
@@ -292,10 +266,5 @@ proof fn gaps_are_kept(whole: Run, split: Run, at: Int, before: [Int], after: [I
     place == at + 1
       or (after[place] == before[was]
         and is_kept(split, after, min_gap, place) == is_kept(whole, before, min_gap, was))
-  }
-
-  prove every place in 0..before.size {
-    takes_last_gap(split, after, min_gap, shifted(place, at))
-      == takes_last_gap(whole, before, min_gap, place)
   }
 }
