@@ -105,6 +105,22 @@ Other places are open. Fits change nothing in a run that isn't short. In one tha
 A run is left uncorrected, as `marks_conflict`, if it logs loss at a closed place, or more loss than
 it's short of. `blocks_out_of_order` comes before that. Recovery counts only the pieces.
 
+## Keeping tiny gaps out of the table
+`--min-gap MM` takes a whole number from 0 to 10000, and is 0 if it's left out, which closes nothing.
+A gap is a `lost` row of the table without the option. In each corrected run, flagged or not:
+
+- From the top down, a gap that's shorter than MM is closed up and added to the run's next gap, which
+  is then judged at its new length. A gap of exactly MM stays.
+- If the last gap is then shorter than MM, it's added to the nearest gap that's left above it. If
+  there's none, it stays, however short.
+- **A gap that holds logged loss is never closed up,** however short, so that the loss stays where
+  the geologist logged it. Other gaps can still be added to it.
+
+So with `--min-gap 10`, six gaps of 4 mm become 12 mm at the third and 12 mm at the sixth. Five gaps
+of 5 mm become 10 mm at the second and 15 mm at the fourth. The pieces keep their lengths, and move up
+or down to suit, never by more than MM. A rock's maximum doesn't limit what's added to a gap. The
+option doesn't change the flags, the reports, the summary or the exit code.
+
 ## What's proved, and what isn't
 The proofs begin with the rows that the CSV reader gives, and end with the rows that the CSV writer
 is given. They hold whatever the library answers, for a batch that runs to its end.
@@ -132,10 +148,14 @@ is given. They hold whatever the library answers, for a batch that runs to its e
 - A short run whose loss was all logged is corrected, with just that loss. The library is asked only
   about other short runs, with the loss that wasn't logged and their own rocks, counted as in step 2.
   If an answer comes back, the run is corrected. Its pieces keep their measured lengths, and each
-  place has exactly the loss that the four steps give it. With no marks, that's what the library
-  gave, with the rest at the bottom.
+  place has exactly the loss that the four steps give it, closed up as `--min-gap` says. With no marks
+  and no `--min-gap`, that's what the library gave, with the rest at the bottom.
+- Given the same answer from the library, `--min-gap` moves no piece by more than its value, and
+  changes no piece's length and no run's total of lost core. Any gap that's left shorter than it
+  holds logged loss, or is all that its run lost.
 - Lost core never lies between two pieces that fit, except at the bottom of a flagged run.
-- In a corrected run, every place has at least the loss that was logged there.
+- In a corrected run, every place has at least the loss that was logged there, whatever `--min-gap`
+  is.
 - If a piece of a run is logged as two that fit, with the same rock, total length and outer marks,
   the run keeps its recovery, its marks conflict just if they did, and it has an open place just if
   it had one. The library is asked the same question. Given the same answer, every place has the
@@ -173,7 +193,7 @@ with the first. It has 32 bits, so it notices an edit, but not a file that was c
   rows as CSV to the output.
 - That logging a piece as two changes no other row of the whole table. The proof is of its own run,
   and takes the library's answer as given.
-- Reading the two limits from the command line, and their defaults.
+- Reading the two limits and `--min-gap` from the command line, and their defaults.
 - Finding the line of a byte that isn't UTF-8.
 - That sound input is accepted, so that the batch begins at all.
 - That `--out` is saved whole or not at all, and can't name an input.
