@@ -123,13 +123,15 @@ option doesn't change the flags, the reports, the summary or the exit code.
 
 ## What's proved, and what isn't
 The proofs begin with the rows that the CSV reader gives, and end with the rows that the CSV writer
-is given. They hold whatever the library answers, for a batch that runs to its end.
+is given. They hold whatever the library answers, for a batch that runs to its end. **They don't show
+that the logs were read as you meant them.** A column of marks under a misspelt heading is ignored,
+and rows between two ditto marks (`"`) are read as one quoted cell, both without warning.
 
 **The hole**
 - The batch works through all the blocks and pieces that were read. No two pieces share a position.
 - Each pair of blocks that are neighbours in the boxes makes a run. Every piece is kept once, in box
   order, in the run that it lies in. A piece is called outside the blocks only if it is.
-- A run's bottom is closed just if the next piece in the boxes fits, wherever that piece is.
+- A run's bottom is closed to lost core just if the next piece in the boxes fits, wherever that is.
 - A run's blocks count as out of order just if one of these is true, so blocks that only get deeper
   spoil no run.
   - The bottom one is no deeper than the top, another block's depth is between them, or another run
@@ -141,25 +143,27 @@ is given. They hold whatever the library answers, for a batch that runs to its e
 - Every corrected piece lies between its run's blocks. The pieces keep their order and never overlap.
 - A run's corrected lengths and lost core add up to exactly its block-to-block length.
 - A run whose blocks are out of order is reported and left uncorrected.
-- Any other run is left as `marks_conflict` just if it logs loss at a closed place, or more than its
-  shortfall. The reason is the first piece that logs such a loss, or else the two lengths.
-- Of the rest, a run that isn't short is corrected, with no lost core. No piece grows, and each is
-  within a millimetre of its share of the run.
-- A short run whose loss was all logged is corrected, with just that loss. The library is asked only
-  about other short runs, with the loss that wasn't logged and their own rocks, counted as in step 2.
-  If an answer comes back, the run is corrected. Its pieces keep their measured lengths, and each
-  place has exactly the loss that the four steps give it, closed up as `--min-gap` says. With no marks
-  and no `--min-gap`, that's what the library gave, with the rest at the bottom.
-- Given the same answer from the library, `--min-gap` moves no piece by more than its value, and
-  changes no piece's length and no run's total of lost core. Any gap that's left shorter than it
-  holds logged loss, or is all that its run lost.
+- Any other run is left as `marks_conflict` just if it logs loss at a closed place, or more loss than
+  it's short of. Its report is about the first piece that logs loss at a closed place, if any does.
+- If a run's blocks are in order and its marks don't conflict:
+  - If it isn't short, it's corrected, with no lost core. No piece grows, and each is within a
+    millimetre of the length that shrinking in proportion gives it.
+  - If it's short and all its loss was logged, it's corrected, with just that loss.
+  - Otherwise the library is asked about its rocks and the loss that wasn't logged. If an answer
+    comes back, the run is corrected. The library is asked about no other run.
+- In a short run that's corrected, the pieces keep their measured lengths. Each place has exactly the
+  loss that the four steps under "Marking what fits" and then `--min-gap` give it. With no marks and
+  no `--min-gap`, that's what the library gave, with the rest at the bottom.
 - Lost core never lies between two pieces that fit, except at the bottom of a flagged run.
 - In a corrected run, every place has at least the loss that was logged there, whatever `--min-gap`
   is.
-- If a piece of a run is logged as two that fit, with the same rock, total length and outer marks,
-  the run keeps its recovery, its marks conflict just if they did, and it has an open place just if
-  it had one. The library is asked the same question. Given the same answer, every place has the
-  same loss, and every other piece has the same depths.
+- Any gap that's left shorter than `--min-gap` holds logged loss, or is all that its run lost.
+- As long as the library gives the same answer to the same question:
+  - `--min-gap` moves no piece by more than its value, and changes no piece's length and no run's
+    total of lost core.
+  - Logging a piece as two that fit, with the same rock, total length and outer marks, changes
+    nothing else in its run. The run has the same flag, lost core and other depths, and its marks
+    conflict just if they did.
 - A corrected run is flagged just when its recovery is outside the limits, as low or high, or else
   it's short with no open place. The flag is on every one of its rows. An uncorrected run is never
   flagged. The limits have no part in placing the pieces.
@@ -172,27 +176,31 @@ is given. They hold whatever the library answers, for a batch that runs to its e
 - Corrected depths never go back up the hole, from the table's first row to its last.
 - Each run that's left uncorrected or flagged gets one report, and no other run gets any. Pieces
   outside the blocks are reported too.
-- The totals count every run once, as corrected or not, and count the flagged ones. Their lost core
-  and expansion are the sums of the table's.
+- The summary's totals count every run once, as corrected or not, and count the flagged ones. Their
+  lost core and expansion are the sums of the table's.
 - Once the table is complete, the exit code is 0 if nothing was left uncorrected or flagged, and 1
   otherwise.
 
-It's also proved that a batch gives up just if the table can't be written, if the rules' checksum has
-changed, or if two tries in a row to get that checksum fail. It exits with 2 then. It isn't proved
-that the program never panics.
+It's also proved that a batch gives up just if the table can't be written, or if the library's rules
+fail the second check below. It exits with 2 then. It isn't proved that the program never panics. If
+it does, the exit code can be another, such as 101, and the table may be incomplete.
 
-**Checked on every call of the library:** it never assigns more lost core than the run is short of.
-If it did, the run would be left uncorrected, as after a crash. The rules' checksum is then compared
-with the first. It has 32 bits, so it notices an edit, but not a file that was crafted to match.
+**Checked each time that the library is asked about a run**
+- It never assigns more lost core than the run is short of. If it did, the run would be left
+  uncorrected, as after a crash.
+- The rules that it has loaded still have the checksum that they began with. The check also fails if
+  two tries in a row to get the checksum fail. **The rules file is read again only after a crash,** so
+  until then an edit isn't noticed, and the batch keeps the old rules. The checksum has 32 bits, so a
+  file could be crafted to match it.
 
 **Only tested**
 - The C library and its glue: reading the rules, and sharing out the loss by them.
 - That a good answer does come back from the library's process, and that after a crash the rules are
   loaded again. test/crash.sh and test/large.sh crash the real library.
+- That the library gives the same answer to the same question.
 - Opening the right files and parsing their CSV, with the marks and their headings, and writing the
   rows as CSV to the output.
-- That logging a piece as two changes no other row of the whole table. The proof is of its own run,
-  and takes the library's answer as given.
+- That logging a piece as two changes no other row of the whole table. The proof is of its own run.
 - Reading the two limits and `--min-gap` from the command line, and their defaults.
 - Finding the line of a byte that isn't UTF-8.
 - That sound input is accepted, so that the batch begins at all.
