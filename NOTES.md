@@ -1,9 +1,7 @@
 # Notes
 
 ## Open questions about the spec
-- Should `--min-gap` close up a short gap that holds logged loss? Its ticket closes any short gap, but
-  rule 12 keeps logged loss where it was logged, and the ticket doesn't name that rule. So for now
-  such a gap stays, and the table can still have a `lost` row under the minimum there.
+None.
 
 ## Rules that must always hold
 1. Every corrected piece lies between its run's top and bottom blocks, so no depth crosses a block.
@@ -57,7 +55,8 @@
 - A run that isn't short, and logs loss at a closed place, is reported for that place and not for the
   two lengths.
 - `--min-gap` never closes up a gap that holds logged loss. The whole gap stays, with any part that the
-  rules put there, and takes the length of closed gaps as any other that's left does.
+  rules put there, and takes the length of closed gaps as any other that's left does. The owner has
+  settled this.
 - If a short run has both an odd rock code and a rock with no rule, the first of them decides its
   problem. A code with a zero byte in it comes before either, and has no rule even if `*` has one.
 - When loss is shared out or pieces shrink, each running total is rounded down to a millimetre.
@@ -65,6 +64,8 @@
 - If the rules file's contents change during the batch, or it's removed, and the library then
   crashes, the command stops with 2, so that a hole never mixes two sets of rules. It stops too if
   the library fails twice in a row to give the rules' checksum.
+- Moving the rules or their folder during a batch, or repointing a link to them, may count as
+  removing them. The owner has settled this.
 - Depths, positions and lengths go up to 2,147,483,647 mm, the most that the library is sure to hold.
   A piece is at least 1 mm long.
 - Columns are found by name, and others are ignored, but no two may have the same name. Spaces around
