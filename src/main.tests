@@ -244,6 +244,54 @@ test "a degree sign from Excel's plain CSV is refused, with its line and what to
     == ["reconcile: pieces: it isn't UTF-8 text on line 3, so save the file as CSV UTF-8"]
 }
 
+// The report of a quote mark that may be hiding rows.
+fn hidden_rows(log: Str, line: Int) -> Text {
+  "reconcile: {log}: a quote mark may be hiding rows, in the row that begins on line {line}"
+}
+
+test "ditto marks that hide a piece stop the command before it writes anything" {
+  (columns, first, dittos) =
+    each(("note", "grey", `"`), ("colour,grain,note", "grey,fine,bedded", `",","`))
+  pieces = "1,0,300,SST,{first}\n1,300,300,SST,{dittos}\n1,600,300,GR,{dittos}\n"
+  expect reconcile_marked("1,0,1000\n1,1000,2000\n", columns, pieces, each("", "--out table")) == 2
+  expect Stdout.out == "" and not Fs.files.has("table")
+  expect Log.lines == [hidden_rows("pieces", 3)]
+}
+
+test "so do ditto marks that hide a block" {
+  Fs.files["blocks"] = concat([
+    "box,position_mm,depth_mm,driller\r\n1,0,1000,day shift\r\n1,1000,2000,day shift\r\n",
+    "1,2000,3000,\"\r\n1,3000,4000,\"\r\n1,4000,5000,night shift\r\n",
+  ])
+
+  Fs.files["pieces"] = concat([
+    "box,position_mm,length_mm,rock\n1,0,900,SST\n1,1000,1000,SST\n1,2000,600,SST\n1,3000,1000,GR\n",
+  ])
+
+  expect reconcile_files() == 2 and Stdout.out == ""
+  expect Log.lines == [hidden_rows("blocks", 4)]
+}
+
+test "true notes and other columns are still ignored" {
+  pieces = [
+    `1,0,300,SST,"grey, fine, 2 joints, dips`,
+    `30, 45",,`,
+    `1,300,300,SST,"10, 20, 30",yes,20`,
+    `1,600,300,GR,"""",yes,`,
+  ]
+
+  expect reconcile_marked("1,0,1000\n1,1000,2000\n", "note,fitness,lost_time", pieces.join("\n"))
+    == 0
+  expect Stdout.out == header + """
+    1,piece,1,0,SST,300,1000,1300,300,0,
+    1,lost,,,,,1300,1350,50,,
+    1,piece,1,300,SST,300,1350,1650,300,0,
+    1,lost,,,,,1650,1700,50,,
+    1,piece,1,600,GR,300,1700,2000,300,0,
+
+    """
+}
+
 // A stray byte, a character that's cut short, an overlong one, and half of a UTF-16 pair.
 const not_utf8: List<List<u8>> = [[0xb0], [0xe2, 0x82], [0xc0, 0x8a], [0xed, 0xa0, 0x80]]
 
@@ -815,6 +863,20 @@ test "--min-gap leaves a short gap where loss was logged" {
     1,piece,1,984,SST,246,994,1240,246,0,
     1,lost,,,,,1240,1256,16,,
     1,piece,1,1230,SST,244,1256,1500,244,0,
+
+    """
+}
+
+test "--min-gap keeps the whole of a gap that holds logged loss" {
+  pieces = "1,0,370,SST,,,3\n1,370,370,SST,,,\n1,740,370,SST,,,\n1,1110,371,SST,,,\n"
+  expect reconcile_marked("1,0,100000\n2,0,101500\n", all_marks, pieces, "--min-gap 10") == 0
+  expect Stdout.out == header + """
+    1,piece,1,0,SST,370,100000,100370,370,0,
+    1,lost,,,,3,100370,100377,7,,
+    1,piece,1,370,SST,370,100377,100747,370,0,
+    1,piece,1,740,SST,370,100747,101117,370,0,
+    1,piece,1,1110,SST,371,101117,101488,371,0,
+    1,lost,,,,,101488,101500,12,,
 
     """
 }
