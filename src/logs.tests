@@ -1,3 +1,5 @@
+import random
+
 const header = "box,position_mm,length_mm,rock\n"
 
 fn refusal(text: Str) -> Text {
@@ -75,3 +77,74 @@ test "a mark's heading in another case is refused, even with no marks under it" 
 }
 
 expect refusal(with_column(each("Fit", "Fits?", "Rock"), "maybe")) == "accepted"
+
+// Cells that CSV reads as they were meant, in a column that's ignored.
+const true_notes: [Str] = [
+  "",
+  "grey",
+  "45",
+  `""`,
+  `""""`,
+  `"10, 20, 30"`,
+  "\"wet,\nbroken\"",
+  "\"\r\ndips 30, 45, 60\"",
+]
+
+// Makes up a log that has these columns and some others, in any order. Row n has the number n in
+// each of these, spelled in any way that's read. A ditto mark takes the place of some other cells
+// and headings, and now and then of a number.
+fn random_log(columns: [Str], rows: Int, has_dittos: Bool, edit rng: random.Rng) -> Text {
+  var headings = columns.map(column => "{column}")
+  for other in 0..rng.below(5) { headings.push("note {other}") }
+  rng.shuffle(edit headings)
+
+  (ending, is_plain) = (["\n", "\r\n", "\n\n"][rng.below(3)], rng.below(2) == 0)
+  var log = "", is_dittoed = headings.map(_ => false)
+  for n in 0..=rows {
+    // Dittos mostly run down a column.
+    if has_dittos and rng.below(3) == 0 {
+      is_dittoed = headings.map(heading => rng.below(10) < if columns.has(heading) { 1 } else { 7 })
+    }
+
+    numbers = ["{n}", " {n}\t", "0{n}", "{n}.0", "+{n}", "\"{n}\""]
+    cells = List.filled_by(headings.size, at => {
+      if is_dittoed[at] { return "\"" }
+      if n == 0 { return headings[at] }
+      if columns.has(headings[at]) {
+        return numbers[rng.below(if is_plain { 1 } else { 6 })]
+      }
+
+      "{true_notes[rng.below(if is_plain { 3 } else { true_notes.size })]}"
+    })
+
+    log += cells.join(",") + ending
+  }
+
+  log
+}
+
+test "a log gives every row that was logged, unless it has ditto marks and is refused" (seed: u64) {
+  var rng = random.new(seed)
+  for _ in 0..50 {
+    (rows, has_dittos) = (1 + rng.below(5), rng.below(5) > 0)
+    logged = List.filled_by(rows, at => [at + 1, at + 1, at + 1])
+
+    blocks = random_log(["box", "position_mm", "depth_mm"], rows, has_dittos, edit rng)
+    pieces = random_log(["box", "position_mm", "length_mm", "rock"], rows, has_dittos, edit rng)
+    for (log, numbers) in [(blocks, block_numbers(blocks)), (pieces, piece_numbers(pieces))] {
+      if has_dittos and numbers is none { continue }
+      expect (log, numbers) == (log, logged)  // With the log, so that a failure shows it.
+    }
+  }
+}
+
+// These two return none if the log is refused.
+fn block_numbers(log: Str) -> List<[Int; 3]>? {
+  blocks = read_blocks(log) catch _ { return none }
+  blocks.map(block => [Int(block.box), block.position_mm, block.depth_mm])
+}
+
+fn piece_numbers(log: Str) -> List<[Int; 3]>? {
+  pieces = read_pieces(log) catch _ { return none }
+  pieces.map(piece => [Int(piece.box), piece.position_mm, piece.length_mm])
+}
