@@ -1,7 +1,10 @@
 # Notes
 
 ## Open questions about the spec
-None.
+- Is it right to refuse ditto marks that the rule of three numbers misses? That rule lets a row vanish
+  if it has a number such as `300.0` or `+300`, which the logs accept, or if three columns of dittos
+  split its numbers among several cells. Rules 7 and 16 forbid that. So the command also stops if a
+  lone quote mark joins two lines that each have a whole row's cells, as README.md says.
 
 ## Rules that must always hold
 1. Every corrected piece lies between its run's top and bottom blocks, so no depth crosses a block.
@@ -22,6 +25,7 @@ None.
     no other row of the table.
 14. `--min-gap` never moves a piece by more than its value.
 15. `--min-gap` changes no piece's length, and no run's total of lost core.
+16. Ditto marks never make a piece or a block vanish from a table that's written.
 
 ## Other rules
 - The log of blocks begins with one for the depth where coring began, which is the first run's top.
@@ -43,6 +47,8 @@ None.
 - A byte that isn't UTF-8, even in a column that's ignored, stops the command with 2. The message
   names the first one's line, counting LF, CR LF or CR as a line's end, and says to save the log as
   CSV UTF-8.
+- In looking for hidden rows, the header counts as a row, a CR alone is a line break, and any kind of
+  space is set aside wherever it is, so `1 000` is just digits.
 - A run on which the rules library crashes is reported and left uncorrected, since a guess would look
   like the site's own answer.
 - The library is asked only about runs that are short of more than their logged loss, and whose marks

@@ -57,6 +57,14 @@ position, and the upper one has to be logged first.
   that goes `above`, `below` or `around` it. Loss that no piece takes goes to the bottom of the run.
   lostcore/lostcore.h has the details.
 
+CSV reads all that's between two ditto marks (`"`) as one cell, which would hide rows. So in every
+column of both logs, a cell that holds a line break is split at its commas and line breaks. If three or
+more parts are just digits, spaces aside, the command stops with 2, and names the line where that row
+begins. **This can refuse a true note** of several lines, such as a list of dips. Put it on one line.
+The command stops in the same way, whatever the numbers, if a quote mark that stands alone between
+commas or line breaks joins two lines that each have a whole row's cells, or if two such marks enclose
+a heading.
+
 The library crashes on a rock code that isn't 1 to 8 ASCII letters and digits. It runs in a process
 of its own, so that costs one run. The rules are then loaded again, and the batch goes on.
 
@@ -124,8 +132,8 @@ option doesn't change the flags, the reports, the summary or the exit code.
 ## What's proved, and what isn't
 The proofs begin with the rows that the CSV reader gives, and end with the rows that the CSV writer
 is given. They hold whatever the library answers, for a batch that runs to its end. **They don't show
-that the logs were read as you meant them.** A column of marks under a misspelt heading is ignored,
-and rows between two ditto marks (`"`) are read as one quoted cell, both without warning.
+that the logs were read as you meant them.** A column of marks under a misspelt heading is ignored
+without warning.
 
 **The hole**
 - The batch works through all the blocks and pieces that were read. No two pieces share a position.
@@ -201,6 +209,7 @@ it does, the exit code can be another, such as 101, and the table may be incompl
 - Opening the right files and parsing their CSV, with the marks and their headings, and writing the
   rows as CSV to the output.
 - That logging a piece as two changes no other row of the whole table. The proof is of its own run.
+- That ditto marks never hide a piece or a block, on made-up logs with the marks in any cell.
 - Reading the two limits and `--min-gap` from the command line, and their defaults.
 - Finding the line of a byte that isn't UTF-8.
 - That sound input is accepted, so that the batch begins at all.

@@ -78,6 +78,76 @@ test "a mark's heading in another case is refused, even with no marks under it" 
 
 expect refusal(with_column(each("Fit", "Fits?", "Rock"), "maybe")) == "accepted"
 
+const hidden_on_line = "a quote mark may be hiding rows, in the row that begins on line"
+
+test "a cell with a line break is refused if three of its parts are just digits" {
+  ending = each("\n", "\r\n", "\r")
+  note = each("dips|30, 45 ,\t60", "30|45|60", "1,2,3|", "|1 000,2,x,003", "1,2|3,4,5")
+  cell = "\"{note.replace("|", ending)}\""
+  expect refusal(with_column("note", cell)) == "{hidden_on_line} 2"
+  expect refusal("{header}1,0,5,{cell}\n") == "{hidden_on_line} 2"
+  expect refusal("{header}{cell},0,5,SST\n") == "{hidden_on_line} 2"
+  expect refusal(with_column(cell, "")) == "{hidden_on_line} 1"
+}
+
+test "any other note is accepted" {
+  note = each("1,2,3", "30\n45", "1, ,\n\n,2,", "1,2\n3 mm", "1.0,+2\n-3,4.0,5,6,x", "1;2;3\n4;5")
+  expect refusal(with_column("note", "\"{note}\"")) == "accepted"
+}
+
+test "so is one that begins or ends with a line break, unless its lines are whole rows" {
+  note =
+    each("\nwet\n", "\ngrey, fine, wet, soft", "wet\ngrey, fine, wet, soft, bedded", ",,,,\n,,,,")
+  expect refusal(with_column("note", "\"{note}\"")) == "accepted"
+}
+
+test "ditto marks can't hide a row whose numbers aren't just digits" {
+  (length, (upper, lower)) =
+    (each("5.0", "+5", "5mm", ""), each((`"`, `"`), (`" `, ` "`), (`"`, `6"`), (`" wet`, `"`)))
+  expect refusal(with_column("note", upper) + "1,5,{length},GR,{lower}\n") == "{hidden_on_line} 2"
+}
+
+test "nor can they beside a true note that begins with a line break" {
+  expect refusal(with_column("note,grain", "\"\nwet\",\"") + "1,5,5.0,GR,,\"\n")
+    == "{hidden_on_line} 2"
+}
+
+test "nor can several pairs of them, which would have read a dip as a length" {
+  lines = [
+    "box,position_mm,colour,length_mm,grain,dip,note,rock",
+    `1,0,",400,",60,",SST`,
+    `1,400,",400,",30,",GR`,
+  ]
+
+  expect refusal(lines.join("\n")) == "{hidden_on_line} 2"
+}
+
+test "ditto marks in the header, which change its count of columns, are refused" {
+  expect refusal(`",",` + header + "\",45,1,0,5.0,SST\ngrey,\",1,5,5,GR\n") == "{hidden_on_line} 1"
+  expect refusal("box,position_mm,rock,length_mm,\",\"\n1,0,\",\",45,grey\n")
+    == "{hidden_on_line} 1"
+  expect refusal("box,position_mm,length_mm,note,rock,\"\n1,0,5,\",SST,\n") == "{hidden_on_line} 1"
+  expect refusal("box,position_mm,note,length_mm,rock,\"\n1,0,\",5,SST,\n") == "{hidden_on_line} 1"
+}
+
+test "a true heading may have a line break" {
+  expect refusal("\"{each("note\n", "\nnote", "dip,\nin degrees")}\",{header}") == "accepted"
+}
+
+test "numbers in different cells don't add up" {
+  expect refusal(with_column("dips,joints", "\"30\n45\",\"1\n2\"")) == "accepted"
+}
+
+test "the line of hidden rows counts blank lines, and those of earlier notes" {
+  log = with_column("note", "\"wet,\nbroken\"") + "\n1,5,5,SST,\"\n1,10,5,SST,\"\n"
+  expect refusal(log + each("", "1,15,5,SST,\"\n")) == "{hidden_on_line} 5"
+}
+
+test "a lone ditto mark is refused too, unless there's an earlier fault" {
+  expect refusal("{header}1,0,5,SST\n1,5,5,\"\n") == "a quote isn't closed, on line 3"
+  expect refusal("{header}1,0,x,SST\n1,5,5,\"\n") == "length_mm: must be a whole number, on line 2"
+}
+
 // Cells that CSV reads as they were meant, in a column that's ignored.
 const true_notes: [Str] = [
   "",
