@@ -487,6 +487,16 @@ test "a mark's heading in another case stops the command before it writes anythi
   expect Log.lines == ["reconcile: pieces: Fits: this heading must be fits, on line 1"]
 }
 
+test "so does one that's nearly right" {
+  (heading, right, pieces) = each(
+    ("fits\u{a0}", "fits", "1,0,400,SST,\n1,400,400,GR,yes\n"),
+    ("Lost Above (mm)", "lost_above_mm", "1,0,400,SST,200\n1,400,400,GR,\n"),
+  )
+
+  expect reconcile_marked("1,0,1000\n1,1000,2000\n", heading, pieces) == 2 and Stdout.out == ""
+  expect Log.lines == ["reconcile: pieces: {heading}: this heading must be {right}, on line 1"]
+}
+
 const all_marks = "fits,lost_above_mm,lost_below_mm"
 
 test "logged loss goes where it was logged, and the rules share out any that's left" {
