@@ -63,7 +63,7 @@ more parts are just digits, spaces aside, the command stops with 2, and names th
 begins. **This can refuse a true note** of several lines, such as a list of dips. Put it on one line.
 The command stops in the same way, whatever the numbers, if a quote mark that stands alone between
 commas or line breaks joins two lines that each have a whole row's cells, or if two such marks enclose
-a heading.
+a heading that's blank or has a comma.
 
 The library crashes on a rock code that isn't 1 to 8 ASCII letters and digits. It runs in a process
 of its own, so that costs one run. The rules are then loaded again, and the batch goes on.

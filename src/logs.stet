@@ -110,7 +110,7 @@ const padding = ascii_set(" \t")
 
 fn may_hide_rows(row: [Text], is_header: Bool) -> Bool {
   // Ditto marks in the header would change how many cells a whole row seems to have.
-  if is_header and row.any(cell => ditto_marks_around(cell) == 2) { return true }
+  if is_header and row.any(is_dittoed_heading) { return true }
   if not row.any(has_line_break) { return false }
   if row.any(cell => has_line_break(cell) and has_three_numbers(cell)) { return true }
 
@@ -136,6 +136,11 @@ fn joins_whole_rows(row: [Text], least: Int) -> Bool {
   text = unquoted.join(",")
   widths = text.split_in(line_breaks).map(line => line.count(",") + 1)
   widths[0] == row.size and widths[1..].any(width => width >= row.size)
+}
+
+// Any words between two ditto marks would have a comma beside them, as no row has just one cell.
+fn is_dittoed_heading(cell: Str) -> Bool {
+  ditto_marks_around(cell) == 2 and (cell.has(',') or cell.is_blank())
 }
 
 // Counts those of a cell's two quote marks that stood alone between separators.

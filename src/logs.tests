@@ -131,7 +131,8 @@ test "ditto marks in the header, which change its count of columns, are refused"
 }
 
 test "a true heading may have a line break" {
-  expect refusal("\"{each("note\n", "\nnote", "dip,\nin degrees")}\",{header}") == "accepted"
+  expect refusal("\"{each("note\n", "\nnote", "\nnote\n", "dip,\nin degrees")}\",{header}")
+    == "accepted"
 }
 
 test "numbers in different cells don't add up" {
