@@ -78,6 +78,52 @@ test "a mark's heading in another case is refused, even with no marks under it" 
 
 expect refusal(with_column(each("Fit", "Fits?", "Rock"), "maybe")) == "accepted"
 
+// What a hand or a spreadsheet may add to a heading. None of it is an ASCII letter.
+const stray_marks = " \t\n\r\u{c}\u{a0}\u{feff}_-?'(2é"
+
+// Returns these letters, with some in capitals and with stray marks among them.
+fn garbled(letters: Str, edit rng: random.Rng) -> Text {
+  (strays, one_in) = (stray_marks.char_list(), 2 + rng.below(20))
+  var heading = ""
+  for letter in letters.chars {
+    if rng.below(one_in) == 0 { heading.push_char(strays[rng.below(strays.size)]) }
+    heading += if rng.below(one_in) == 0 { "{letter}".upper_ascii() } else { "{letter}" }
+  }
+
+  if rng.below(2) == 0 { heading.push_char(strays[rng.below(strays.size)]) }
+  heading
+}
+
+test "a mark under any heading that's near its own is read, or else refused" (seed: u64) {
+  (near, right, cell) = each(
+    ("fit", "fits", "yes"),
+    ("fits", "fits", "yes"),
+    ("lostabove", "lost_above_mm", "7"),
+    ("lost_above_mm", "lost_above_mm", "7"),
+    ("lost below", "lost_below_mm", "7"),
+    ("lost_below_mm", "lost_below_mm", "7"),
+    ("lost below in cm", "lost_below_mm", "7"),
+  )
+
+  var rng = random.new(seed)
+  heading = garbled(near, edit rng)
+  log = with_column("\"{heading}\"", cell)
+  pieces = read_pieces(log) catch e {
+    named = heading.trim_chars(ascii_set(" \t"))
+    expect "{e}" == "{named}: this heading must be {right}, on line 1"
+    return
+  }
+
+  expect pieces == read_pieces(with_column(right, cell))
+}
+
+test "any other column is ignored, however its heading is written" (seed: u64) {
+  var rng = random.new(seed)
+  other = each("fitness", "fitted", "misfit", "fi", "lost", "lost_time", "core lost above")
+  expect read_pieces(with_column("\"{garbled(other, edit rng)}\"", "maybe"))
+    == read_pieces("{header}1,0,5,SST\n")
+}
+
 const hidden_on_line = "a quote mark may be hiding rows, in the row that begins on line"
 
 test "a cell with a line break is refused if three of its parts are just digits" {
