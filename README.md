@@ -74,8 +74,12 @@ of its own, so that costs one run. The rules are then loaded again, and the batc
 - `lost_above_mm` and `lost_below_mm` are logged loss just above or below this piece, in its own run,
   from 0 to 2,147,483,647.
 
-An empty cell is no mark. Any other value stops the command with 2, and so does one of these headings
-in another case, such as `Fits`. With example/marked_pieces.csv as the log of pieces,
+An empty cell is no mark, and any other value stops the command with 2. So does a heading that's
+nearly one of these, such as `Fits`, `fit?` or `Lost Above (mm)`, even beside the right one. That's
+one whose ASCII letters, in lower case, are `fit` or `fits`, or begin with `lostabove` or `lostbelow`.
+**Any other column is ignored without warning,** so marks under `fitted` or `loss_above_mm` are lost.
+
+With example/marked_pieces.csv as the log of pieces,
 
     box,position_mm,length_mm,rock,fits,lost_above_mm,lost_below_mm
     1,40,300,SST,,,
@@ -132,8 +136,8 @@ option doesn't change the flags, the reports, the summary or the exit code.
 ## What's proved, and what isn't
 The proofs begin with the rows that the CSV reader gives, and end with the rows that the CSV writer
 is given. They hold whatever the library answers, for a batch that runs to its end. **They don't show
-that the logs were read as you meant them.** A column of marks under a misspelt heading is ignored
-without warning.
+that the logs were read as you meant them.** The checks for ditto marks and misspelt headings are
+only tested.
 
 **The hole**
 - The batch works through all the blocks and pieces that were read. No two pieces share a position.

@@ -19,12 +19,10 @@ pub NotUtf8 is Shown {
 }
 
 // Such a column would be ignored like any other that's unknown, and its marks with it.
-pub data MiscasedHeading { heading: Text, line: Int }
+pub data MisspeltHeading { heading: Text, right: Text, line: Int }
 
-pub MiscasedHeading is Shown {
-  fn text(self) -> Text {
-    "{@heading}: this heading must be {@heading.lower_ascii()}, on line {@line}"
-  }
+pub MisspeltHeading is Shown {
+  fn text(self) -> Text { "{@heading}: this heading must be {@right}, on line {@line}" }
 }
 
 // CSV takes all that's between two ditto marks for one quoted cell. Its row begins on `line`.
@@ -54,6 +52,9 @@ fn first_bad_line(bytes: [u8]) -> Int {
 const mark_columns: [Str] = ["fits", "lost_above_mm", "lost_below_mm"]
 const options = csv.RecordOptions { trim_cells: true, allow_missing: mark_columns }
 
+// Just what `trim_cells` drops. `trim` would drop line breaks too.
+const padding = ascii_set(" \t")
+
 pub fn read_blocks(text: Str) -> List<Block> {
   // Every row that the CSV reader gives is kept as it is.
   claim if succeeds {
@@ -79,7 +80,7 @@ pub fn read_pieces(text: Str) -> List<Piece> {
   }
 
   refuse_hidden_rows(text)
-  refuse_miscased_headings(text)
+  refuse_misspelt_headings(text)
   pieces = csv.decode<Piece>(text, ',', options)
   var taken = Set<(Int, Int)>()
   for piece in pieces {
@@ -106,7 +107,6 @@ fn refuse_hidden_rows(text: Str) {
 
 const line_breaks = ascii_set("\r\n")
 const separators = ascii_set(",\r\n")
-const padding = ascii_set(" \t")
 
 fn may_hide_rows(row: [Text], is_header: Bool) -> Bool {
   // Ditto marks in the header would change how many cells a whole row seems to have.
@@ -149,12 +149,21 @@ fn ditto_marks_around(cell: Str) -> Int {
   [inside.first(), inside.last()].count(end => end is some(byte) and separators.has(byte))
 }
 
-fn refuse_miscased_headings(text: Str) {
+fn refuse_misspelt_headings(text: Str) {
   reader = csv.named_reader(text, ',')
   for name in reader.names {
-    heading = name.trim()
-    if mark_columns.any(column => heading != column and heading.equals_no_case_ascii(column)) {
-      fail MiscasedHeading { heading, line: reader.line }
+    heading = name.trim_chars(padding)
+    if mark_column_like(heading) is some(right) and heading != right {
+      fail MisspeltHeading { heading, right, line: reader.line }
     }
   }
+}
+
+// Returns the column of marks that this heading seems to mean, going by its ASCII letters alone.
+fn mark_column_like(heading: Str) -> Text? {
+  letters = heading.bytes.filter(byte => byte.is_letter()).lower_ascii()
+  if letters == "fit" or letters == "fits" { return "fits" }
+  if letters.starts_with("lostabove") { return "lost_above_mm" }
+  if letters.starts_with("lostbelow") { return "lost_below_mm" }
+  none
 }

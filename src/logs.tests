@@ -76,7 +76,17 @@ test "a mark's heading in another case is refused, even with no marks under it" 
   expect refusal("\n\n{heading},{header}") == "{refused} 3"
 }
 
-expect refusal(with_column(each("Fit", "Fits?", "Rock"), "maybe")) == "accepted"
+test "a heading that's nearly right is refused, even beside the right one" {
+  (heading, right) = each(("Fit", "fits"), ("Fits?", "fits"), ("lost_above", "lost_above_mm"))
+  expect refusal(with_column(each("{right},{heading}", "{heading},{right}"), ","))
+    == "{heading}: this heading must be {right}, on line 1"
+}
+
+expect refusal(with_column("Rock", "maybe")) == "accepted"
+
+test "the log of blocks has no marks, so it may have such headings" {
+  expect read_blocks("box,position_mm,depth_mm,Fit,lost_above\n1,0,5,x,x\n").size == 1
+}
 
 // What a hand or a spreadsheet may add to a heading. None of it is an ASCII letter.
 const stray_marks = " \t\n\r\u{c}\u{a0}\u{feff}_-?'(2é"
