@@ -119,6 +119,32 @@ test "pieces outside the blocks are reported" {
   ]
 }
 
+test "a piece that lies on a block is reported, and nothing else changes" {
+  expect reconcile(
+    "1,0,1000\n1,1000,2000\n1,2000,3000\n",
+    "1,0,800,SST\n1,999,300,SST\n1,1301,700,SST\n",
+  ) == 0
+  expect Stdout.out == header + """
+    1,piece,1,0,SST,800,1000,1727,727,73,
+    1,piece,1,999,SST,300,1727,2000,273,27,
+    2,piece,1,1301,SST,700,2000,2700,700,0,
+    2,lost,,,,,2700,3000,300,,
+
+    """
+  expect Log.lines == [
+    "reconcile: the piece in box 1 at 999 mm overlaps the piece or block at 1000 mm",
+    "reconcile: corrected 2 of 2 runs, with 300 mm of lost core and 100 mm of expansion",
+  ]
+}
+
+test "so is a piece that's logged twice" {
+  expect reconcile("1,0,1000\n1,1000,2000\n", "1,1,400,SST\n1,0,400,SST\n") == 0
+  expect Log.lines == [
+    "reconcile: the piece in box 1 at 0 mm overlaps the piece or block at 1 mm",
+    "reconcile: corrected 1 of 1 runs, with 200 mm of lost core and 0 mm of expansion",
+  ]
+}
+
 // The logs in example/.
 const example_blocks = "1,0,12000\n1,1350,13500\n2,620,15000\n"
 const example_pieces = "1,40,620,SST\n1,670,250,COAL\n1,930,420,GR\n1,1400,930,SH\n2,0,620,SST\n"
