@@ -1068,7 +1068,10 @@ fn random_boxes(edit rng: random.Rng) -> Boxes {
         rock = rocks[rng.below(rocks.size)]
         blocks_before = boxes.blocks.size
         boxes.pieces.push(BoxedPiece { box, position, length, rock, blocks_before })
-        position += length
+
+        // Now and then the next thing lies on this piece, often at about its middle.
+        on_top = [1 + rng.below(length), max(length / 2 - 1, 1), max(length / 2, 1), length / 2 + 1]
+        position += if rng.below(4) == 0 { on_top[rng.below(4)] } else { length }
       }
     }
   }
@@ -1178,6 +1181,7 @@ test "the made-up holes have every kind of case" {
     "no_rule",
     "low_recovery",
     "high_recovery",
+    "overlaps",
     "core between two blocks",
     "no deeper",
     "would cross",

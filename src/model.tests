@@ -48,6 +48,7 @@ pub fn expected(
 ) -> Expected {
   var expected = Expected {}, corrected = 0, flagged = 0, lost = 0, expansion = 0
   runs = max(boxes.blocks.size - 1, 0)
+  expected.log += boxes.overlaps()
   expected.add_strays(boxes.after_block(0), "before the first block")
   for number in 1..=runs {
     (top, bottom) = (boxes.blocks[number - 1], boxes.blocks[number])
@@ -100,6 +101,16 @@ pub fn expected(
 
   expected.log.push("reconcile: corrected {corrected} of {runs} runs, with {amounts}")
   expected
+}
+
+fn Boxes.overlaps(self) -> List<Text> {
+  @pieces.filter_map(piece => {
+    positions = @blocks.filter(block => block.box == piece.box).map(block => block.position)
+      + @pieces.filter(other => other.box == piece.box).map(other => other.position)
+    next = try positions.filter(position => position > piece.position).min()
+    if F64(piece.position + piece.length - next) <= F64(piece.length) / 2.0 { return none }
+    "reconcile: the piece in box {piece.box} at {piece.position} mm overlaps the piece or block at {next} mm"
+  })
 }
 
 // Blocks are counted from 1 here.
