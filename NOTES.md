@@ -26,12 +26,16 @@
 14. `--min-gap` never moves a piece by more than its value.
 15. `--min-gap` changes no piece's length, and no run's total of lost core.
 16. Ditto marks never make a piece or a block vanish from a table that's written.
+17. A piece is reported as overlapping just when more than half of it lies past the next piece or
+    block in its box.
 
 ## Other rules
 - The log of blocks begins with one for the depth where coring began, which is the first run's top.
 - A piece belongs to the run in which its upper end lies. One that starts exactly at a block's
   position comes after that block.
 - A run with no pieces is all lost core, and its recovery is 0%.
+- Overlaps are reported in the order of the boxes, before the batch begins and so before any other
+  report.
 - The summary counts a flagged run as corrected too, and mentions flags only if there are any.
 - A run's blocks are out of order if the bottom one is shallower than the top, if another block's
   depth is strictly between them, or if another run has the same two depths. So with blocks at 10,

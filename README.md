@@ -39,6 +39,14 @@ that leaves recovery within the limits isn't noticed.**
 - `--min-recovery P` takes a whole number from 0 to 100, and is 50 if it's left out.
 - `--max-recovery P` takes one from 100 to 10000, and is 120 if it's left out.
 
+If more than half of a piece's length lies past the next greater position in its box that has a piece
+or a block, it gets a line on standard error, whether or not it's corrected:
+
+    reconcile: the piece in box 1 at 999 mm overlaps the piece or block at 1000 mm
+
+Exactly half isn't reported. The logs can't tell which number is wrong, so **an overlap changes nothing
+else, not even the exit code.**
+
 It exits with 0 if everything was corrected and nothing flagged, with 1 if the table is complete but
 something was left uncorrected or flagged, and with 2 if it couldn't finish.
 
@@ -188,6 +196,8 @@ only tested.
 - Corrected depths never go back up the hole, from the table's first row to its last.
 - Each run that's left uncorrected or flagged gets one report, and no other run gets any. Pieces
   outside the blocks are reported too.
+- A piece is reported as overlapping just when more than half of it lies past the next piece or block
+  in its box. There's one line for each, which is about that piece and that next position.
 - The summary's totals count every run once, as corrected or not, and count the flagged ones. Their
   lost core and expansion are the sums of the table's.
 - Once the table is complete, the exit code is 0 if nothing was left uncorrected or flagged, and 1

@@ -10,6 +10,7 @@ import system
 import ./batch { Totals }
 import ./hole { Hole }
 import ./logs
+import ./overlaps
 import ./recovery { Limits, MaxPercent, MinPercent }
 import ./rulebook { Rulebook, RulesChanged }
 import ./small_gaps { MinGap }
@@ -65,6 +66,10 @@ fn run(options: Options) -> Totals {
     }
   }
 
+  // The overlaps in those logs are reported first, and only once.
+  claim overlaps.report.calls.size <= 1
+  claim before Hole.new(blocks, pieces) { overlaps.report(blocks, pieces) called }
+
   // It flags runs by the limits that were asked for.
   claim before batch.reconcile(_, _, given, _, _) {
     given.min == options.min_recovery and given.max == options.max_recovery
@@ -93,6 +98,7 @@ fn run(options: Options) -> Totals {
 
   blocks = read_log(options.blocks, logs.read_blocks)
   pieces = read_log(options.pieces, logs.read_pieces)
+  overlaps.report(blocks, pieces)
   whole_hole = Hole.new(blocks, pieces)
   limits = Limits { min: options.min_recovery, max: options.max_recovery }
 

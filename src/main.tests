@@ -160,6 +160,7 @@ test "a length with a digit too many flags its run" {
 
     """
   expect Log.lines == [
+    "reconcile: the piece in box 1 at 40 mm overlaps the piece or block at 670 mm",
     "reconcile: flagged: run 1 (box 1, 12000 to 13500 mm): its pieces measure 6870 mm, so recovery is over 120%",
     "reconcile: corrected 2 of 2 runs, with 0 mm of lost core and 5420 mm of expansion, and flagged 1 run",
   ]
