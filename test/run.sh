@@ -59,6 +59,16 @@ ln -s rules link
 expect_exit 0 link
 diff expected out
 
+# A folder named café in Latin-1. A link is a way round its name.
+latin=$(printf 'caf\351')
+mkdir "$latin"
+cp rules "$latin"
+expect_exit 2 "$latin/rules"
+expect_text err 'path has to be UTF-8'
+ln -s "$latin" cafe
+expect_exit 0 cafe/rules
+diff expected out
+
 cat rules | expect_exit 2 /dev/stdin
 expect_text err 'the rules must be in an ordinary file'
 
