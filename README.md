@@ -65,6 +65,11 @@ position, and the upper one has to be logged first.
   that goes `above`, `below` or `around` it. Loss that no piece takes goes to the bottom of the run.
   lostcore/lostcore.h has the details.
 
+There are two limits on where the rules can be, and breaking either stops the command with 2.
+- Their path, as it's given, has to be UTF-8, with no line feed and none of the private characters
+  U+10FE80 to U+10FEFF. To get round a folder's name, use a link to it, or run the command inside it.
+- They can't be under /dev, /proc or /sys, even by a link. That rules out /dev/stdin and /dev/shm.
+
 CSV reads all that's between two ditto marks (`"`) as one cell, which would hide rows. So in every
 column of both logs, a cell that holds a line break is split at its commas and line breaks. If three or
 more parts are just digits, spaces aside, the command stops with 2, and names the line where that row
@@ -227,6 +232,7 @@ it does, the exit code can be another, such as 101, and the table may be incompl
 - Reading the two limits and `--min-gap` from the command line, and their defaults.
 - Finding the line of a byte that isn't UTF-8.
 - That sound input is accepted, so that the batch begins at all.
+- The limits on where the rules can be.
 - That `--out` is saved whole or not at all, and can't name an input.
 - The words and numbers that are printed in the reports and the summary, and the `problem` names of
   uncorrected pieces.

@@ -48,6 +48,15 @@ fn refuse_overwriting_input(options: Options) {
   }
 }
 
+// The library is given the path as text, in which any other bytes are escaped, so it would call the
+// file missing. Its sandbox denies it a path with a line feed.
+fn refuse_unusable_rules_path(rules: cli.File) {
+  given = rules.setting()
+  if given.exact_bytes() != given.bytes or given.has('\n') {
+    fail Failure { message: "{rules}: its path has to be UTF-8 text, on one line" }
+  }
+}
+
 // The rules are loaded again after each crash, and a pipe would be empty by then. If they're
 // missing, the library says so.
 fn refuse_unrepeatable_rules(rules: cli.File) {
@@ -91,6 +100,7 @@ fn run(options: Options) -> Totals {
   }
 
   refuse_overwriting_input(options)
+  refuse_unusable_rules_path(options.rules)
   refuse_unrepeatable_rules(options.rules)
   rulebook = Rulebook.open(grants.readable(options.rules.path())) catch e {
     fail Failure { message: "{options.rules}: {system.unquoted_line(e.message)}" }

@@ -72,6 +72,9 @@ diff expected out
 cat rules | expect_exit 2 /dev/stdin
 expect_text err 'the rules must be in an ordinary file'
 
+expect_exit 2 /dev/stdin < rules
+expect_text err '/dev'
+
 expect_exit 2 missing
 expect_text err 'missing: No such file or directory'
 
