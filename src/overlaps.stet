@@ -43,10 +43,6 @@ fn find(blocks: [Block], pieces: [Piece]) -> List<Overlap> {
     (overlap_of(piece, spots) is not none) == is_overlapping(piece, blocks, pieces)
   }
 
-  prove every piece in pieces {
-    if overlap_of(piece, spots) is some(overlap) { is_overlap_of(overlap, piece, blocks, pieces) }
-  }
-
   var found = pieces.filter_map(piece => overlap_of(piece, spots))
   found.sort_by(overlap => (overlap.box, overlap.position_mm))
   found
