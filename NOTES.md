@@ -4,7 +4,8 @@
 - Is it right to refuse ditto marks that the rule of three numbers misses? That rule lets a row vanish
   if it has a number such as `300.0` or `+300`, which the logs accept, or if three columns of dittos
   split its numbers among several cells. Rules 7 and 16 forbid that. So the command also stops if a
-  lone quote mark joins two lines that each have a whole row's cells, as README.md says.
+  lone quote mark joins two lines that each have a whole row's cells, or if the header has a pair of
+  ditto marks, as README.md says.
 
 ## Rules that must always hold
 1. Every corrected piece lies between its run's top and bottom blocks, so no depth crosses a block.
