@@ -25,7 +25,7 @@ error has a line for each such run, and a summary. These begin with `reconcile:`
 doesn't.
 
 If a run is later in the boxes than another, and shallower, the logs can't tell which is wrong. So if
-both pass the other tests of block order, which are in NOTES.md, both are `blocks_out_of_order`, and
+both pass the other tests of block order, which are listed below, both are `blocks_out_of_order`, and
 each one's report names a run that it conflicts with. **This can refuse many sound runs.** Two blocks
 at 6 and 9 m for 106 and 109 m spoil every run before them that's deeper. Look first at the run that
 most of the reports name.

@@ -63,7 +63,7 @@ test "a run that fails another test conflicts with none" {
 // With so few depths, blocks often tie.
 type FewDepths = Int where 0 <= it <= 7
 
-test "exactly the runs that NOTES.md describes are in order" (
+test "exactly the runs that README.md describes are in order" (
   first: FewDepths,
   rest: List<(Bool, FewDepths)>,
 ) {
