@@ -15,17 +15,29 @@ const header =
   "run,kind,box,position_mm,rock,measured_mm,top_mm,bottom_mm,length_mm,expansion_mm,problem\n"
 
 // Runs the command on logs with these rows, and the real library with these rules from testdata/.
-fn reconcile(blocks: Str, pieces: Str, more_arguments: Str = "", rules: Str = "site.rules") -> u8 {
-  Fs.files["blocks"] = concat(["box,position_mm,depth_mm\n", blocks])
-  Fs.files["pieces"] = concat(["box,position_mm,length_mm,rock\n", pieces])
-  reconcile_files(more_arguments, rules)
+// The log of pieces has any `columns` after the four that it needs.
+fn reconcile(
+  blocks: Str,
+  pieces: Str,
+  options: Str = "",
+  columns: Str? = none,
+  rules: Str = "site.rules",
+) -> u8 {
+  write_logs(blocks, pieces, columns)
+  reconcile_files(options, rules)
 }
 
-// Runs it on the files `blocks` and `pieces`, as they are.
-fn reconcile_files(more_arguments: Str = "", rules: Str = "site.rules") -> u8 {
-  Env.arguments =
-    "--rules testdata/{rules} --blocks blocks --pieces pieces {more_arguments}".words()
-      .map(word => "{word}")
+// Writes the files `blocks` and `pieces`, each with its header and these rows.
+fn write_logs(blocks: Str, pieces: Str, columns: Str? = none) {
+  more = if columns is some(headings) { ",{headings}" } else { "" }
+  Fs.files["blocks"] = concat(["box,position_mm,depth_mm\n", blocks])
+  Fs.files["pieces"] = concat(["box,position_mm,length_mm,rock{more}\n", pieces])
+}
+
+// Runs the command on the files `blocks` and `pieces`, as they are.
+fn reconcile_files(options: Str = "", rules: Str = "site.rules") -> u8 {
+  Env.arguments = "--rules testdata/{rules} --blocks blocks --pieces pieces {options}".words()
+    .map(word => "{word}")
   main()
 }
 
@@ -280,7 +292,7 @@ test "ditto marks that hide a piece stop the command before it writes anything" 
   (columns, first, dittos) =
     each(("note", "grey", `"`), ("colour,grain,note", "grey,fine,bedded", `",","`))
   pieces = "1,0,300,SST,{first}\n1,300,300,SST,{dittos}\n1,600,300,GR,{dittos}\n"
-  expect reconcile_marked("1,0,1000\n1,1000,2000\n", columns, pieces, each("", "--out table")) == 2
+  expect reconcile("1,0,1000\n1,1000,2000\n", pieces, each("", "--out table"), columns) == 2
   expect Stdout.out == "" and not Fs.files.has("table")
   expect Log.lines == [hidden_rows("pieces", 3)]
 }
@@ -307,7 +319,7 @@ test "true notes and other columns are still ignored" {
     `1,600,300,GR,"""",yes,`,
   ]
 
-  expect reconcile_marked("1,0,1000\n1,1000,2000\n", "note,fitness,lost_time", pieces.join("\n"))
+  expect reconcile("1,0,1000\n1,1000,2000\n", pieces.join("\n"), columns: "note,fitness,lost_time")
     == 0
   expect Stdout.out == header + """
     1,piece,1,0,SST,300,1000,1300,300,0,
@@ -323,8 +335,7 @@ test "true notes and other columns are still ignored" {
 const not_utf8: List<List<u8>> = [[0xb0], [0xe2, 0x82], [0xc0, 0x8a], [0xed, 0xa0, 0x80]]
 
 test "either log is refused at the first line that an editor shows with a bad byte" {
-  Fs.files["blocks"] = concat(["box,position_mm,depth_mm\n", example_blocks])
-  Fs.files["pieces"] = concat(["box,position_mm,length_mm,rock\n", example_pieces])
+  write_logs(example_blocks, example_pieces)
 
   // These have good characters of each size, a blank line, and a cell that takes two lines.
   lines = ["\u{feff}box,notes", "1,30° \u{fffd} \u{1faa8}", "", `2,"wet,`, `broken"`, "3,dry"]
@@ -487,28 +498,15 @@ test "rules that come back different after such a crash still stop the batch"
   ]
 }
 
-// Runs the command on a log of pieces that has these columns of marks.
-fn reconcile_marked(
-  blocks: Str,
-  columns: Str,
-  pieces: Str,
-  more_arguments: Str = "",
-  rules: Str = "site.rules",
-) -> u8 {
-  Fs.files["blocks"] = concat(["box,position_mm,depth_mm\n", blocks])
-  Fs.files["pieces"] = concat(["box,position_mm,length_mm,rock,{columns}\n", pieces])
-  reconcile_files(more_arguments, rules)
-}
-
 test "a faulty mark stops the command before it writes anything" {
-  expect reconcile_marked("1,0,12000\n2,0,13500\n", "fits", "1,0,620,SST,\n1,620,700,SST,maybe\n")
+  expect reconcile("1,0,12000\n2,0,13500\n", "1,0,620,SST,\n1,620,700,SST,maybe\n", columns: "fits")
     == 2
   expect Stdout.out == ""
   expect Log.lines == ["reconcile: pieces: fits: must be yes, y, no or n, on line 3"]
 }
 
 test "a mark's heading in another case stops the command before it writes anything" {
-  expect reconcile_marked("1,0,12000\n2,0,13500\n", "Fits", "1,0,620,SST,\n1,620,700,SST,yes\n")
+  expect reconcile("1,0,12000\n2,0,13500\n", "1,0,620,SST,\n1,620,700,SST,yes\n", columns: "Fits")
     == 2
   expect Stdout.out == ""
   expect Log.lines == ["reconcile: pieces: Fits: this heading must be fits, on line 1"]
@@ -520,7 +518,7 @@ test "so does one that's nearly right" {
     ("Lost Above (mm)", "lost_above_mm", "1,0,400,SST,200\n1,400,400,GR,\n"),
   )
 
-  expect reconcile_marked("1,0,1000\n1,1000,2000\n", heading, pieces) == 2 and Stdout.out == ""
+  expect reconcile("1,0,1000\n1,1000,2000\n", pieces, columns: heading) == 2 and Stdout.out == ""
   expect Log.lines == ["reconcile: pieces: {heading}: this heading must be {right}, on line 1"]
 }
 
@@ -534,7 +532,7 @@ test "logged loss goes where it was logged, and the rules share out any that's l
     2,0,700,SST?,,,
     2,700,600,SH,,,200
     """
-  expect reconcile_marked("1,0,20000\n2,0,21500\n3,0,23000\n", all_marks, pieces) == 0
+  expect reconcile("1,0,20000\n2,0,21500\n3,0,23000\n", pieces, columns: all_marks) == 0
   expect Stdout.out == header + """
     1,lost,,,,50,20000,20050,50,,
     1,piece,1,0,SST,600,20050,20650,600,0,
@@ -551,7 +549,7 @@ test "logged loss goes where it was logged, and the rules share out any that's l
 }
 
 test "recovery doesn't count logged loss" {
-  expect reconcile_marked("1,0,0\n2,0,1000\n", "lost_above_mm", "1,0,400,SST,600\n") == 1
+  expect reconcile("1,0,0\n2,0,1000\n", "1,0,400,SST,600\n", columns: "lost_above_mm") == 1
   expect Stdout.out
     == header
       + "1,lost,,,,600,0,600,600,,low_recovery\n1,piece,1,0,SST,400,600,1000,400,0,low_recovery\n"
@@ -560,7 +558,7 @@ test "recovery doesn't count logged loss" {
 test "a run can't log more loss than it's short of, and the rules aren't asked about it" {
   (length, shortfall) = each((700, 300), (1000, 0), (1100, 0))
   (above, below) = each((1, shortfall), (2_147_483_647, 2_147_483_647))
-  expect reconcile_marked("1,0,0\n2,0,1000\n", all_marks, "1,0,{length},SST,,{above},{below}\n")
+  expect reconcile("1,0,0\n2,0,1000\n", "1,0,{length},SST,,{above},{below}\n", columns: all_marks)
     == 1
   expect Stdout.out == header + "1,uncorrected,1,0,SST,{length},,,,,marks_conflict\n"
   expect Log.lines == [
@@ -571,7 +569,7 @@ test "a run can't log more loss than it's short of, and the rules aren't asked a
 }
 
 test "blocks that are out of order come before a conflict of marks" {
-  expect reconcile_marked("1,0,1000\n2,0,0\n", all_marks, "1,0,700,SST,yes,5000,\n") == 1
+  expect reconcile("1,0,1000\n2,0,0\n", "1,0,700,SST,yes,5000,\n", columns: all_marks) == 1
   expect Stdout.out == header + "1,uncorrected,1,0,SST,700,,,,,blocks_out_of_order\n"
 }
 
@@ -584,7 +582,7 @@ test "loss at a closed place moves to the nearest open one" {
     2,600,600,CLAY,yes
     2,1200,100,GR,
     """
-  expect reconcile_marked("1,0,10000\n2,0,11500\n3,0,13000\n", "fits", pieces) == 0
+  expect reconcile("1,0,10000\n2,0,11500\n3,0,13000\n", pieces, columns: "fits") == 0
   expect Stdout.out == header + """
     1,lost,,,,,10000,10080,80,,
     1,piece,1,0,SST,300,10080,10380,300,0,
@@ -602,7 +600,7 @@ test "loss at a closed place moves to the nearest open one" {
 
 test "a fit across a block closes the place on each side of it" {
   pieces = "1,0,500,GR,\n1,500,900,SST,\n2,0,400,CLAY,yes\n2,400,1020,GR,\n"
-  expect reconcile_marked("1,0,30000\n2,0,31500\n3,0,33000\n", "fits", pieces) == 0
+  expect reconcile("1,0,30000\n2,0,31500\n3,0,33000\n", pieces, columns: "fits") == 0
   expect Stdout.out == header + """
     1,piece,1,0,GR,500,30000,30500,500,0,
     1,lost,,,,,30500,30600,100,,
@@ -616,14 +614,14 @@ test "a fit across a block closes the place on each side of it" {
 
 test "the piece that closes a run's bottom may be outside the blocks, uncorrected or runs away" {
   blocks = "1,0,0\n2,0,1000\n" + each("", "4,0,5000\n5,0,3000\n", "2,5,2000\n2,9,3000\n4,0,3100\n")
-  expect reconcile_marked(blocks, "fits", "1,0,900,SST,\n3,0,100,SST,y\n") == 1
+  expect reconcile(blocks, "1,0,900,SST,\n3,0,100,SST,y\n", columns: "fits") == 1
   expect Stdout.out.starts_with(header + "1,lost,,,,,0,100,100,,\n1,piece,1,0,SST,900,100,1000,")
 }
 
 test "runs whose marks can't be true are reported, and the batch goes on" {
   blocks = "1,0,50000\n2,0,51500\n3,0,53000\n4,0,54500\n5,0,56000\n"
   pieces = "1,0,1300,SST,,,201\n2,0,1400,SST,,,50\n3,0,1400,SST,yes,,\n4,0,1550,SH,,10,\n"
-  expect reconcile_marked(blocks, all_marks, pieces) == 1
+  expect reconcile(blocks, pieces, columns: all_marks) == 1
   expect Stdout.out == header + """
     1,uncorrected,1,0,SST,1300,,,,,marks_conflict
     2,uncorrected,2,0,SST,1400,,,,,marks_conflict
@@ -642,7 +640,7 @@ test "runs whose marks can't be true are reported, and the batch goes on" {
 
 test "the first piece that logs loss at a closed place is named, even if too much is logged" {
   pieces = "1,0,300,SST,y,0,0\n1,300,300,SST,y,,900\n1,600,300,SST,y,5,\n"
-  expect reconcile_marked("1,0,0\n2,0,{each(800, 1000)}\n", all_marks, pieces) == 1
+  expect reconcile("1,0,0\n2,0,{each(800, 1000)}\n", pieces, columns: all_marks) == 1
   expect Log.lines[0].ends_with("the piece in box 1 at 300 mm logs loss at a fit")
 }
 
@@ -656,7 +654,7 @@ test "pieces of one rock that fit take one share" {
     1,2000,400,COAL,no
     1,2400,300,SH,N
     """
-  expect reconcile_marked("1,0,100000\n2,0,103000\n", "fits", pieces) == 0
+  expect reconcile("1,0,100000\n2,0,103000\n", pieces, columns: "fits") == 0
   expect Stdout.out == header + """
     1,piece,1,0,SST,400,100000,100400,400,0,
     1,piece,1,400,SST,400,100400,100800,400,0,
@@ -674,7 +672,7 @@ test "pieces of one rock that fit take one share" {
 
 test "pieces of one rock that fit have one maximum" {
   pieces = "1,0,200,SH,\n1,200,200,SH,y\n1,400,200,GR,\n"
-  expect reconcile_marked("1,0,0\n2,0,1000\n", "fits", pieces) == 0
+  expect reconcile("1,0,0\n2,0,1000\n", pieces, columns: "fits") == 0
   expect Stdout.out == header + """
     1,piece,1,0,SH,200,0,200,200,0,
     1,piece,1,200,SH,200,200,400,200,0,
@@ -695,7 +693,7 @@ test "a short run with no open place is flagged, unless its recovery is" {
     4,0,930,SH,yes
     4,930,620,SST,yes
     """
-  expect reconcile_marked(blocks, "fits", pieces) == 1
+  expect reconcile(blocks, pieces, columns: "fits") == 1
   expect Stdout.out == header + """
     1,piece,1,0,GR,1500,40000,41500,1500,0,
     2,piece,2,0,GR,700,41500,42200,700,0,broken_fit
@@ -716,7 +714,8 @@ test "a short run with no open place is flagged, unless its recovery is" {
 
 test "an empty run between two pieces that fit is flagged, whatever recovery is allowed" {
   blocks = "1,0,0\n2,0,1000\n3,0,2000\n4,0,3000\n"
-  expect reconcile_marked(blocks, "fits", "1,0,1000,GR,y\n3,0,1000,GR,y\n", "--min-recovery 0") == 1
+  expect reconcile(blocks, "1,0,1000,GR,y\n3,0,1000,GR,y\n", "--min-recovery 0", columns: "fits")
+    == 1
   expect Stdout.out == header + """
     1,piece,1,0,GR,1000,0,1000,1000,0,
     2,lost,,,,,1000,2000,1000,,broken_fit
@@ -734,7 +733,7 @@ test "the marked log in README.md gives its table" {
     1,1400,930,SH,,,
     2,0,620,SST,yes,,
     """
-  expect reconcile_marked(example_blocks, all_marks, pieces) == 0
+  expect reconcile(example_blocks, pieces, columns: all_marks) == 0
   expect Stdout.out == header + """
     1,piece,1,40,SST,300,12000,12300,300,0,
     1,piece,1,340,SST,320,12300,12620,320,0,
@@ -849,8 +848,12 @@ test "--min-gap opens no fit, and leaves an expanded run alone" {
     2,0,930,SH,no,,
     2,930,620,SST,yes,,
     """
-  expect reconcile_marked("1,0,100000\n2,0,101500\n3,0,103000\n", all_marks, pieces, "--min-gap 10")
-    == 0
+  expect reconcile(
+    "1,0,100000\n2,0,101500\n3,0,103000\n",
+    pieces,
+    "--min-gap 10",
+    columns: all_marks,
+  ) == 0
   expect Stdout.out == header + """
     1,piece,1,0,SST,300,100000,100300,300,0,
     1,piece,1,300,SST,200,100300,100500,200,0,
@@ -890,7 +893,7 @@ test "--min-gap leaves a short gap where loss was logged" {
     1,984,246,SST,
     1,1230,244,SST,
     """
-  expect reconcile_marked("1,0,0\n2,0,1500\n", "lost_below_mm", pieces, "--min-gap 12") == 0
+  expect reconcile("1,0,0\n2,0,1500\n", pieces, "--min-gap 12", columns: "lost_below_mm") == 0
   expect Stdout.out == header + """
     1,piece,1,0,SST,246,0,246,246,0,
     1,piece,1,246,SST,246,246,492,246,0,
@@ -906,7 +909,7 @@ test "--min-gap leaves a short gap where loss was logged" {
 
 test "--min-gap keeps the whole of a gap that holds logged loss" {
   pieces = "1,0,370,SST,,,3\n1,370,370,SST,,,\n1,740,370,SST,,,\n1,1110,371,SST,,,\n"
-  expect reconcile_marked("1,0,100000\n2,0,101500\n", all_marks, pieces, "--min-gap 10") == 0
+  expect reconcile("1,0,100000\n2,0,101500\n", pieces, "--min-gap 10", columns: all_marks) == 0
   expect Stdout.out == header + """
     1,piece,1,0,SST,370,100000,100370,370,0,
     1,lost,,,,3,100370,100377,7,,
@@ -1140,6 +1143,38 @@ fn shuffled_logs(boxes: Boxes, edit rng: random.Rng, has_marks: Bool = false) ->
   (blocks.join(""), pieces.join(""))
 }
 
+// An option that's none is left off the command line.
+data Choices { has_default_rule: Bool, least: Int? = none, most: Int? = none, min_gap: Int? = none }
+
+fn Choices.options(self) -> Text {
+  var options = ""
+  if @least is some(percent) { options += " --min-recovery {percent}" }
+  if @most is some(percent) { options += " --max-recovery {percent}" }
+  if @min_gap is some(length) { options += " --min-gap {length}" }
+  options
+}
+
+// Expects the command to give this hole just the table, reports and exit code that the model does.
+fn expect_as_model(boxes: Boxes, choices: Choices, edit rng: random.Rng, has_marks: Bool = false) {
+  expected = model.expected(
+    boxes,
+    choices.has_default_rule,
+    choices.least else 50,
+    choices.most else 120,
+    choices.min_gap else 0,
+  )
+
+  sim.allow_panics(expected.log.count(line => line.contains("the rules library failed")))
+  (blocks, pieces) = shuffled_logs(boxes, edit rng, has_marks)
+  columns: Str? = if has_marks { all_marks } else { none }
+  rules = if choices.has_default_rule { "site.rules" } else { "no_default.rules" }
+
+  exit_code = reconcile(blocks, pieces, choices.options(), columns, rules)
+  expect Stdout.out.utf8_lossy() == header + expected.rows
+  expect Log.lines == expected.log
+  expect exit_code == expected.exit_code
+}
+
 test "the table, the reports and the totals agree with a plain model" (
   seed: u64,
   has_default_rule: Bool,
@@ -1148,19 +1183,7 @@ test "the table, the reports and the totals agree with a plain model" (
 ) with LostCore = PanicsOnOddCodes {} {
   var rng = random.new(seed)
   boxes = random_boxes(edit rng)
-  (blocks, pieces) = shuffled_logs(boxes, edit rng)
-  expected = model.expected(boxes, has_default_rule, least else 50, most else 120)
-  sim.allow_panics(expected.log.count(line => line.contains("the rules library failed")))
-
-  rules = if has_default_rule { "site.rules" } else { "no_default.rules" }
-  var limits = ""
-  if least is some(percent) { limits += " --min-recovery {percent}" }
-  if most is some(percent) { limits += " --max-recovery {percent}" }
-
-  exit_code = reconcile(blocks, pieces, limits, rules)
-  expect Stdout.out.utf8_lossy() == header + expected.rows
-  expect Log.lines == expected.log
-  expect exit_code == expected.exit_code
+  expect_as_model(boxes, Choices { has_default_rule, least, most }, edit rng)
 }
 
 test "the made-up holes have every kind of case" {
@@ -1212,17 +1235,8 @@ test "a marked hole agrees with the plain model too" (
   var boxes = if has_sound_blocks { random_marked_boxes(edit rng) } else { random_boxes(edit rng) }
   if not has_sound_blocks { mark_at_random(edit boxes, edit rng) }
 
-  (blocks, pieces) = shuffled_logs(boxes, edit rng, has_marks: true)
   min_gap = each(0, random_min_gap(edit rng))
-  expected = model.expected(boxes, has_default_rule, least, 120, min_gap)
-  sim.allow_panics(expected.log.count(line => line.contains("the rules library failed")))
-
-  rules = if has_default_rule { "site.rules" } else { "no_default.rules" }
-  options = "--min-recovery {least} --min-gap {min_gap}"
-  exit_code = reconcile_marked(blocks, all_marks, pieces, options, rules)
-  expect Stdout.out.utf8_lossy() == header + expected.rows
-  expect Log.lines == expected.log
-  expect exit_code == expected.exit_code
+  expect_as_model(boxes, Choices { has_default_rule, least, min_gap }, edit rng, has_marks: true)
 }
 
 test "the made-up marked holes have every kind of case" {
@@ -1251,7 +1265,7 @@ test "the made-up marked holes have every kind of case" {
 fn printed_rows(boxes: Boxes, min_gap: Int, edit rng: random.Rng) -> List<Printed> {
   (blocks, pieces) = shuffled_logs(boxes, edit rng, has_marks: true)
   printed_before = Stdout.out.size
-  expect reconcile_marked(blocks, all_marks, pieces, "--min-gap {min_gap}") < 2
+  expect reconcile(blocks, pieces, "--min-gap {min_gap}", columns: all_marks) < 2
   csv.decode<Printed>(Stdout.out[printed_before..].utf8_lossy(), ',')
 }
 
