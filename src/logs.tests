@@ -60,7 +60,7 @@ test "a log may have either column of loss without the other" {
 expect refusal(with_column("fits", each("maybe", "true", "1", "0", "ye", "x")))
   == "fits: must be yes, y, no or n, on line 2"
 
-test "any other loss is refused" {
+test "a loss that isn't a whole number in its range is refused" {
   column = each("lost_above_mm", "lost_below_mm")
   expect refusal(with_column(column, each("-1", "2147483648")))
     == "{column}: must be from 0 to 2,147,483,647, on line 2"
@@ -127,7 +127,7 @@ test "a mark under any heading that's near its own is read, or else refused" (se
   expect pieces == read_pieces(with_column(right, cell))
 }
 
-test "any other column is ignored, however its heading is written" (seed: u64) {
+test "a column that isn't near a mark's is ignored, however its heading is written" (seed: u64) {
   var rng = random.new(seed)
   other = each("fitness", "fitted", "misfit", "fi", "lost", "lost_time", "core lost above")
   expect read_pieces(with_column("\"{garbled(other, edit rng)}\"", "maybe"))
@@ -146,12 +146,12 @@ test "a cell with a line break is refused if three of its parts are just digits"
   expect refusal(with_column(cell, "")) == "{hidden_on_line} 1"
 }
 
-test "any other note is accepted" {
+test "a note is accepted if it's on one line, or fewer than three parts are just digits" {
   note = each("1,2,3", "30\n45", "1, ,\n\n,2,", "1,2\n3 mm", "1.0,+2\n-3,4.0,5,6,x", "1;2;3\n4;5")
   expect refusal(with_column("note", "\"{note}\"")) == "accepted"
 }
 
-test "so is one that begins or ends with a line break, unless its lines are whole rows" {
+test "a note may begin or end with a line break, unless its lines are whole rows" {
   note =
     each("\nwet\n", "\ngrey, fine, wet, soft", "wet\ngrey, fine, wet, soft, bedded", ",,,,\n,,,,")
   expect refusal(with_column("note", "\"{note}\"")) == "accepted"
@@ -163,12 +163,12 @@ test "ditto marks can't hide a row whose numbers aren't just digits" {
   expect refusal(with_column("note", upper) + "1,5,{length},GR,{lower}\n") == "{hidden_on_line} 2"
 }
 
-test "nor can they beside a true note that begins with a line break" {
+test "ditto marks can't hide a row beside a true note that begins with a line break" {
   expect refusal(with_column("note,grain", "\"\nwet\",\"") + "1,5,5.0,GR,,\"\n")
     == "{hidden_on_line} 2"
 }
 
-test "nor can several pairs of them, which would have read a dip as a length" {
+test "several pairs of ditto marks can't hide a row, and have a dip read as a length" {
   lines = [
     "box,position_mm,colour,length_mm,grain,dip,note,rock",
     `1,0,",400,",60,",SST`,
@@ -200,7 +200,7 @@ test "the line of hidden rows counts blank lines, and those of earlier notes" {
   expect refusal(log + each("", "1,15,5,SST,\"\n")) == "{hidden_on_line} 5"
 }
 
-test "a lone ditto mark is refused too, unless there's an earlier fault" {
+test "a ditto mark that's never closed is refused, unless there's an earlier fault" {
   expect refusal("{header}1,0,5,SST\n1,5,5,\"\n") == "a quote isn't closed, on line 3"
   expect refusal("{header}1,0,x,SST\n1,5,5,\"\n") == "length_mm: must be a whole number, on line 2"
 }

@@ -149,7 +149,7 @@ test "a piece that lies on a block is reported, and nothing else changes" {
   ]
 }
 
-test "so is a piece that's logged twice" {
+test "a piece that's logged twice is reported as an overlap" {
   expect reconcile("1,0,1000\n1,1000,2000\n", "1,1,400,SST\n1,0,400,SST\n") == 0
   expect Log.lines == [
     "reconcile: the piece in box 1 at 0 mm overlaps the piece or block at 1 mm",
@@ -236,7 +236,7 @@ test "a run isn't flagged if it's exactly at a limit, or left uncorrected"
   ]
 }
 
-test "wider limits pass those slips, with the same depths" {
+test "wider limits of recovery pass a digit too many, with the same depths" {
   blocks = example_blocks.replace("15000", "150000")
   pieces = example_pieces.replace("1,40,620,", "1,40,6200,")
   expect reconcile(blocks, pieces, "--min-recovery 0 --max-recovery 458") == 0
@@ -252,12 +252,12 @@ test "wider limits pass those slips, with the same depths" {
     """
 }
 
-test "a limit may be at either end of its range" {
+test "a limit of recovery may be at either end of its range" {
   limits = "--min-recovery {each(0, 100)} --max-recovery {each(100, 10_000)}"
   expect reconcile("1,0,0\n2,0,1000\n", "1,0,1000,SST\n", limits) == 0
 }
 
-test "any other limit stops the command, and its option is named" {
+test "a limit that isn't a whole number in its range stops the command, and its option is named" {
   (option, too_low, too_high) =
     each(("--min-recovery", "-1", "101"), ("--max-recovery", "99", "10001"))
   value = each(too_low, too_high, "100.0", "100%", "1e2", "all", "99999999999999999999", "")
@@ -297,7 +297,7 @@ test "ditto marks that hide a piece stop the command before it writes anything" 
   expect Log.lines == [hidden_rows("pieces", 3)]
 }
 
-test "so do ditto marks that hide a block" {
+test "ditto marks that hide a block stop the command before it writes anything" {
   Fs.files["blocks"] = concat([
     "box,position_mm,depth_mm,driller\r\n1,0,1000,day shift\r\n1,1000,2000,day shift\r\n",
     "1,2000,3000,\"\r\n1,3000,4000,\"\r\n1,4000,5000,night shift\r\n",
@@ -311,7 +311,7 @@ test "so do ditto marks that hide a block" {
   expect Log.lines == [hidden_rows("blocks", 4)]
 }
 
-test "true notes and other columns are still ignored" {
+test "true notes and unknown columns are ignored" {
   pieces = [
     `1,0,300,SST,"grey, fine, 2 joints, dips`,
     `30, 45",,`,
@@ -363,7 +363,7 @@ test "no option may be given twice" {
   expect not Fs.files.has("table") and not Fs.files.has("other")
 }
 
-test "a limit can't be given twice" {
+test "a limit of recovery can't be given twice" {
   option = each("--min-recovery", "--max-recovery")
   expect reconcile(example_blocks, example_pieces, "{option} 100 {option} 100") == 2
   expect Log.lines == ["reconcile: {option} was given twice (see --help)"]
@@ -487,7 +487,7 @@ test "one crash costs at most one run, whichever call of the batch it comes in"
         .join("")
 }
 
-test "rules that come back different after such a crash still stop the batch"
+test "rules that come back different after the library is killed stop the batch"
     with Killer = StrikesOnce { at_call: 1 }, LostCore = Killable {} {
   sim.allow_panics(1)
   LostCore.checksum.answer_next(7)  // The first checksum, which the real rules don't have.
@@ -512,7 +512,7 @@ test "a mark's heading in another case stops the command before it writes anythi
   expect Log.lines == ["reconcile: pieces: Fits: this heading must be fits, on line 1"]
 }
 
-test "so does one that's nearly right" {
+test "a mark's heading that's nearly right stops the command before it writes anything" {
   (heading, right, pieces) = each(
     ("fits\u{a0}", "fits", "1,0,400,SST,\n1,400,400,GR,yes\n"),
     ("Lost Above (mm)", "lost_above_mm", "1,0,400,SST,200\n1,400,400,GR,\n"),
@@ -925,7 +925,7 @@ test "--min-gap may be at either end of its range" {
   expect reconcile(example_blocks, example_pieces, "--min-gap {each(0, 10_000)}") == 0
 }
 
-test "any other --min-gap stops the command, and the option is named" {
+test "a --min-gap that isn't one whole number in its range stops the command, and is named" {
   value =
     each("-1", "10001", "10.0", "10mm", "1e2", "all", "99999999999999999999", "", "5 --min-gap 5")
   expect reconcile(example_blocks, example_pieces, "--min-gap {value}") == 2 and Stdout.out == ""
@@ -1175,7 +1175,7 @@ fn expect_as_model(boxes: Boxes, choices: Choices, edit rng: random.Rng, has_mar
   expect exit_code == expected.exit_code
 }
 
-test "the table, the reports and the totals agree with a plain model" (
+test "a hole with no marks gets the plain model's table, reports and exit code" (
   seed: u64,
   has_default_rule: Bool,
   least: MinPercent?,
@@ -1225,7 +1225,7 @@ fn random_min_gap(edit rng: random.Rng) -> Int {
   if rng.below(2) == 0 { rng.below(400) } else { [1, 25, 50, 51, 100, 101, 10_000][rng.below(7)] }
 }
 
-test "a marked hole agrees with the plain model too" (
+test "a marked hole gets the plain model's table, reports and exit code" (
   seed: u64,
   has_sound_blocks: Bool,
   has_default_rule: Bool,
