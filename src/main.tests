@@ -1,45 +1,14 @@
 import csv
 import random
 import sim
-import system { FakeDisk, FakeEnv, FakeLog, FakeStdout }
-import ./lost_core { LostCore, NoRule, Rules }
-import ./model { BoxedBlock, BoxedPiece, Boxes }
-import ./placement { Length, Millimetres }
-
-with Env = FakeEnv.new(),
-  Fs, Disk, FileInfo, FileControl = FakeDisk.new(),
-  Log = FakeLog.new(),
-  Stdout, Console = FakeStdout.new()
-
-const header =
-  "run,kind,box,position_mm,rock,measured_mm,top_mm,bottom_mm,length_mm,expansion_mm,problem\n"
-
-// Runs the command on logs with these rows, and the real library with these rules from testdata/.
-// The log of pieces has any `columns` after the four that it needs.
-fn reconcile(
-  blocks: Str,
-  pieces: Str,
-  options: Str = "",
-  columns: Str? = none,
-  rules: Str = "site.rules",
-) -> u8 {
-  write_logs(blocks, pieces, columns)
-  reconcile_files(options, rules)
+import ./lost_core { LostCore }
+import ./model { BoxedPiece, Boxes }
+import ./test_support/fake_libraries { Killable, Killer, PanicsOnOddCodes, StrikesOnce }
+import ./test_support/made_up_holes {
+  mark_at_random, printed_rows, random_boxes, random_marked_boxes, random_min_gap, shuffled_logs,
 }
 
-// Writes the files `blocks` and `pieces`, each with its header and these rows.
-fn write_logs(blocks: Str, pieces: Str, columns: Str? = none) {
-  more = if columns is some(headings) { ",{headings}" } else { "" }
-  Fs.files["blocks"] = concat(["box,position_mm,depth_mm\n", blocks])
-  Fs.files["pieces"] = concat(["box,position_mm,length_mm,rock{more}\n", pieces])
-}
-
-// Runs the command on the files `blocks` and `pieces`, as they are.
-fn reconcile_files(options: Str = "", rules: Str = "site.rules") -> u8 {
-  Env.arguments = "--rules testdata/{rules} --blocks blocks --pieces pieces {options}".words()
-    .map(word => "{word}")
-  main()
-}
+with main
 
 // A log of pieces in which each of the first `count` boxes holds one piece of 3 m.
 fn full_boxes(count: Size) -> Text {
@@ -156,10 +125,6 @@ test "a piece that's logged twice is reported as an overlap" {
     "reconcile: corrected 1 of 1 runs, with 200 mm of lost core and 0 mm of expansion",
   ]
 }
-
-// The logs in example/.
-const example_blocks = "1,0,12000\n1,1350,13500\n2,620,15000\n"
-const example_pieces = "1,40,620,SST\n1,670,250,COAL\n1,930,420,GR\n1,1400,930,SH\n2,0,620,SST\n"
 
 test "a length with a digit too many flags its run" {
   expect reconcile(example_blocks, example_pieces.replace("1,40,620,", "1,40,6200,")) == 1
@@ -425,37 +390,6 @@ test "a rock code can't forge a line of the report" with LostCore = PanicsOnOddC
   expect Log.lines.size == 2 and Log.lines[0].ends_with(`"SST?", "X\x0areconcile: corrected"`)
 }
 
-// Says whether the library's process is killed during this call, as when memory runs low.
-port Killer {
-  strikes() -> Bool
-}
-
-// Calls are counted from 0, which is the one that asks for the rules' first checksum.
-shared type StrikesOnce { at_call: Int, calls: Int = 0 }
-
-StrikesOnce is Killer {
-  fn strikes(edit self) -> Bool {
-    @calls += 1
-    @calls - 1 == @at_call
-  }
-}
-
-type Killable {}
-
-Killable is LostCore {
-  forward load
-
-  fn checksum(self, rules: Rules) -> u32 {
-    if Killer.strikes() { panic("the library was killed") }
-    rules.checksum()
-  }
-
-  fn place(self, rules: Rules, rocks: [Text], shortfall: Length) -> List<Millimetres> fails NoRule {
-    if Killer.strikes() { panic("the library was killed") }
-    rules.place(rocks, shortfall)
-  }
-}
-
 test "a crash just after the library has answered doesn't stop the batch"
     with Killer = StrikesOnce { at_call: 2 }, LostCore = Killable {} {
   sim.allow_panics(1)
@@ -521,8 +455,6 @@ test "a mark's heading that's nearly right stops the command before it writes an
   expect reconcile("1,0,1000\n1,1000,2000\n", pieces, columns: heading) == 2 and Stdout.out == ""
   expect Log.lines == ["reconcile: pieces: {heading}: this heading must be {right}, on line 1"]
 }
-
-const all_marks = "fits,lost_above_mm,lost_below_mm"
 
 test "logged loss goes where it was logged, and the rules share out any that's left" {
   pieces = """
@@ -938,19 +870,6 @@ type Step = Int where -10 <= it <= 60
 type ShortLength = Int where 1 <= it <= 30
 type Rock = coal | clay | sh | gr | sst
 
-data Printed {
-  run: Int?,
-  kind: Text,
-  position_mm: Int?,
-  measured_mm: Int?,
-  top_mm: Int?,
-  bottom_mm: Int?,
-  length_mm: Int?,
-  problem: Text?,
-}
-
-Printed is csv.Csv
-
 test "the printed table keeps the spec's rules for any hole" (boxes: List<Found>) {
   // The pieces are logged last to first. `runs[i]` is the run that piece i lies in.
   var blocks = "", pieces = "", depths = List<Int>(), runs = List<Int>()
@@ -1029,120 +948,6 @@ test "whichever block is given another's depth, no core is placed at a wrong one
   }
 }
 
-// A real crash of the library would end the test. So this panics in its place, as the call would,
-// and leaves everything else to the library.
-type PanicsOnOddCodes {}
-
-PanicsOnOddCodes is LostCore {
-  forward load, checksum
-
-  fn place(self, rules: Rules, rocks: [Text], shortfall: Length) -> List<Millimetres> fails NoRule {
-    odd = rocks.find_where(code => model.Rock.all.any(rock => rock.is_odd and rock.code == code))
-    gaps = rules.place(rocks[..odd else rocks.size], shortfall)
-    if odd is not none { panic("the library crashed") }
-    gaps
-  }
-}
-
-// Makes up a hole. Most of its runs are sound, so that a fault has neighbours to spoil.
-fn random_boxes(edit rng: random.Rng) -> Boxes {
-  // A piece that follows a block straight away has that block's position, and so does a block.
-  var boxes = Boxes {}, box = 8, position = 0, depth = 5000
-  for _ in 0..rng.below(40) {
-    match rng.below(10) {
-      0 => {
-        box += 1
-        position = 0
-      }
-      1 => position += 1
-      2..=4 => {
-        earlier = rng.choice(boxes.blocks)?.depth else depth
-        depth = match rng.below(13) {
-          0 => earlier
-          1 => max(depth - 200, 0)
-          2 => depth / 2
-          else => depth + 200 * (1 + rng.below(4))
-        }
-
-        boxes.blocks.push(BoxedBlock { box, position, depth })
-      }
-      else => {
-        length = if rng.below(2) == 0 { 200 } else { 1 + rng.below(400) }
-        rocks = if rng.below(2) == 0 { model.Rock.all[..2] } else { model.Rock.all[..] }
-        rock = rocks[rng.below(rocks.size)]
-        blocks_before = boxes.blocks.size
-        boxes.pieces.push(BoxedPiece { box, position, length, rock, blocks_before })
-
-        // Now and then the next thing lies on this piece, often at about its middle.
-        on_top = [1 + rng.below(length), max(length / 2 - 1, 1), max(length / 2, 1), length / 2 + 1]
-        position += if rng.below(4) == 0 { on_top[rng.below(4)] } else { length }
-      }
-    }
-  }
-
-  boxes
-}
-
-// Makes up a hole with marks. Its blocks are in order, and its lengths are round, so that distances
-// often tie, and logged loss is often all of the shortfall.
-fn random_marked_boxes(edit rng: random.Rng) -> Boxes {
-  var boxes = Boxes {}, depth = 5000
-  for box in 0..2 + rng.below(6) {
-    // The first box lies before the first block, and the last one after the last.
-    if box > 0 { boxes.blocks.push(BoxedBlock { box, position: 0, depth }) }
-
-    rocks = model.Rock.all[..if rng.below(4) == 0 { model.Rock.all.size } else { 2 + rng.below(5) }]
-    var measured = 0
-    for _ in 0..rng.below(7) {
-      length = 100 * (1 + rng.below(3))
-      rock = rocks[rng.below(rocks.size)]
-      boxes.pieces.push(BoxedPiece { box, position: measured, length, rock, blocks_before: box })
-      measured += length
-    }
-
-    depth += max(measured + [-37, 0, 50, 100, 100, 337, 700][rng.below(7)], 100)
-  }
-
-  mark_at_random(edit boxes, edit rng)
-  boxes
-}
-
-fn mark_at_random(edit boxes: Boxes, edit rng: random.Rng) {
-  (fits_in_five, one_loss_in) = (rng.below(6), 4 + rng.below(40))
-  for edit piece in boxes.pieces {
-    piece.fits = rng.below(5) < fits_in_five
-    if rng.below(one_loss_in) == 0 { piece.lost_above = 50 * (1 + rng.below(2)) }
-    if rng.below(one_loss_in) == 0 { piece.lost_below = 50 * (1 + rng.below(2)) }
-  }
-}
-
-// Returns a piece's cells for `all_marks`, spelled in any way that means the same.
-fn mark_cells(piece: BoxedPiece, edit rng: random.Rng) -> Text {
-  fits = if piece.fits { ["yes", "Y", "y"] } else { ["No", "n", ""] }
-  var cells = "{fits[rng.below(3)]}"
-  for lost in [piece.lost_above, piece.lost_below] {
-    cells += if lost == 0 and rng.below(2) == 0 { "," } else { ",{lost}" }
-  }
-
-  cells
-}
-
-// Returns the rows of the two logs, in any order that keeps blocks at one position in theirs.
-fn shuffled_logs(boxes: Boxes, edit rng: random.Rng, has_marks: Bool = false) -> (Text, Text) {
-  var blocks = boxes.blocks.chunks_by(block => (block.box, block.position)).map(together => {
-    together.map(block => "{block.box},{block.position},{block.depth}\n").join("")
-  })
-
-  var pieces = boxes.pieces.map(piece => {
-    marks = if has_marks { ",{mark_cells(piece, edit rng)}" } else { "" }
-    "{piece.box},{piece.position},{piece.length},{piece.rock.code}{marks}\n"
-  })
-
-  rng.shuffle(edit blocks)
-  rng.shuffle(edit pieces)
-  (blocks.join(""), pieces.join(""))
-}
-
 // An option that's none is left off the command line.
 data Choices { has_default_rule: Bool, least: Int? = none, most: Int? = none, min_gap: Int? = none }
 
@@ -1186,45 +991,6 @@ test "a hole with no marks gets the plain model's table, reports and exit code" 
   expect_as_model(boxes, Choices { has_default_rule, least, most }, edit rng)
 }
 
-test "the made-up holes have every kind of case" {
-  var rng = random.new(1), printed = "", has_shared_position = false, has_piece_at_block = false
-  for i in 0..200 {
-    boxes = random_boxes(edit rng)
-    expected = model.expected(boxes, i % 2 == 0, 50, 120)
-    printed += expected.rows + expected.log.join("\n")
-    spots = Set.of(boxes.blocks.map(block => (block.box, block.position)))
-    if spots.size < boxes.blocks.size { has_shared_position = true }
-    if boxes.pieces.any(piece => spots.has((piece.box, piece.position))) {
-      has_piece_at_block = true
-    }
-  }
-
-  expect has_shared_position and has_piece_at_block
-  for words in [
-    "library_failed",
-    "no_rule",
-    "low_recovery",
-    "high_recovery",
-    "overlaps",
-    "core between two blocks",
-    "no deeper",
-    "would cross",
-    "same depths",
-    "but shallower",
-    "but deeper",
-    "before the first block",
-    "after the last block",
-    ",piece,10,",
-  ] {
-    expect printed.contains(words)
-  }
-}
-
-// Most gaps of the made-up holes are under 400 mm, and many are round.
-fn random_min_gap(edit rng: random.Rng) -> Int {
-  if rng.below(2) == 0 { rng.below(400) } else { [1, 25, 50, 51, 100, 101, 10_000][rng.below(7)] }
-}
-
 test "a marked hole gets the plain model's table, reports and exit code" (
   seed: u64,
   has_sound_blocks: Bool,
@@ -1237,36 +1003,6 @@ test "a marked hole gets the plain model's table, reports and exit code" (
 
   min_gap = each(0, random_min_gap(edit rng))
   expect_as_model(boxes, Choices { has_default_rule, least, min_gap }, edit rng, has_marks: true)
-}
-
-test "the made-up marked holes have every kind of case" {
-  var rng = random.new(1), printed = ""
-  for i in 0..400 {
-    expected = model.expected(random_marked_boxes(edit rng), i % 2 == 0, 50, 120)
-    printed += expected.rows + expected.log.join("\n")
-  }
-
-  for words in [
-    "broken_fit",
-    "logs loss at a fit",
-    "but the shortfall is 0 mm",
-    "but the shortfall is 100 mm",
-    ",lost,,,,50,",
-    "library_failed",
-    "no_rule",
-    "low_recovery",
-    "outside_blocks",
-  ] {
-    expect printed.contains(words)
-  }
-}
-
-// Returns the table for these boxes, with the real library.
-fn printed_rows(boxes: Boxes, min_gap: Int, edit rng: random.Rng) -> List<Printed> {
-  (blocks, pieces) = shuffled_logs(boxes, edit rng, has_marks: true)
-  printed_before = Stdout.out.size
-  expect reconcile(blocks, pieces, "--min-gap {min_gap}", columns: all_marks) < 2
-  csv.decode<Printed>(Stdout.out[printed_before..].utf8_lossy(), ',')
 }
 
 test "the printed table never opens a fit unflagged, or drops logged loss" (seed: u64)
@@ -1362,21 +1098,4 @@ test "--min-gap moves no piece by more than its value, and changes nothing else 
       expect row.measured_mm is not none or row.length_mm == lost_in_run(after, run)
     }
   }
-}
-
-test "the made-up marked holes often have gaps to close, and short ones with logged loss" {
-  var rng = random.new(1), changed = 0, with_logged_loss = 0
-  for _ in 0..200 {
-    boxes = random_marked_boxes(edit rng)
-    min_gap = random_min_gap(edit rng)
-    rows = model.expected(boxes, true, 50, 120, min_gap).rows
-    if rows != model.expected(boxes, true, 50, 120).rows { changed += 1 }
-    if csv.decode<Printed>(header + rows, ',').any(row => {
-      row.kind == "lost" and row.measured_mm is not none and (row.length_mm else 0) < min_gap
-    }) {
-      with_logged_loss += 1
-    }
-  }
-
-  expect changed >= 40 and with_logged_loss >= 10
 }
