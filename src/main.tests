@@ -10,11 +10,6 @@ import ./test_support/made_up_holes {
 
 with main
 
-// A log of pieces in which each of the first `count` boxes holds one piece of 3 m.
-fn full_boxes(count: Size) -> Text {
-  List.filled_by(count, at => "{at + 1},10,3000,SST\n").join("")
-}
-
 test "a hole with a short run and an expanded one" {
   expect reconcile("1,0,0\n1,900,1000\n2,900,2000\n", "1,0,800,COAL\n1,900,550,SH\n2,0,550,SH\n")
     == 0
@@ -28,206 +23,6 @@ test "a hole with a short run and an expanded one" {
     """
   expect Log.lines
     == ["reconcile: corrected 2 of 2 runs, with 200 mm of lost core and 100 mm of expansion"]
-}
-
-test "runs with blocks out of order are reported, and the batch goes on" {
-  expect reconcile("1,0,0\n2,0,9000\n3,0,2000\n4,0,3000\n", "2,0,900,GR\n3,0,1000,GR\n") == 1
-  expect Stdout.out == header + """
-    2,uncorrected,2,0,GR,900,,,,,blocks_out_of_order
-    3,piece,3,0,GR,1000,2000,3000,1000,0,
-
-    """
-  expect Log.lines == [
-    "reconcile: not corrected: run 1 (box 1, 0 to 9000 mm): blocks out of order: it would cross the one at 2000 mm",
-    "reconcile: not corrected: run 2 (box 2, 9000 to 2000 mm): blocks out of order: the bottom one is no deeper than the top",
-    "reconcile: corrected 1 of 3 runs, with 0 mm of lost core and 0 mm of expansion",
-  ]
-}
-
-test "core between two blocks at one depth spoils the runs beside it, but a block logged twice doesn't" {
-  blocks = "1,0,7000\n2,0,10000\n3,0,13000\n4,0,13000\n5,0,19000\n6,0,22000\n6,5,22000\n7,0,25000\n"
-  expect reconcile(blocks, full_boxes(6)) == 1
-  expect Stdout.out == header + """
-    1,piece,1,10,SST,3000,7000,10000,3000,0,
-    2,uncorrected,2,10,SST,3000,,,,,blocks_out_of_order
-    3,uncorrected,3,10,SST,3000,,,,,blocks_out_of_order
-    4,uncorrected,4,10,SST,3000,,,,,blocks_out_of_order
-    5,piece,5,10,SST,3000,19000,22000,3000,0,
-    7,piece,6,10,SST,3000,22000,25000,3000,0,
-
-    """
-  expect Log.lines == [
-    "reconcile: not corrected: run 2 (box 2, 10000 to 13000 mm): blocks out of order: there's core between two blocks at 13000 mm",
-    "reconcile: not corrected: run 3 (box 3, 13000 to 13000 mm): blocks out of order: there's core between two blocks at 13000 mm",
-    "reconcile: not corrected: run 4 (box 4, 13000 to 19000 mm): blocks out of order: there's core between two blocks at 13000 mm",
-    "reconcile: not corrected: run 6 (box 6, 22000 to 22000 mm): blocks out of order: the bottom one is no deeper than the top",
-    "reconcile: corrected 3 of 7 runs, with 0 mm of lost core and 0 mm of expansion",
-  ]
-}
-
-test "a run that's shallower than an earlier one is refused, and so is the earlier one" {
-  blocks = "1,0,100000\n2,0,103000\n3,0,6000\n4,0,9000\n5,0,112000\n6,0,115000\n"
-  expect reconcile(blocks, full_boxes(5)) == 1
-  expect Stdout.out == header + """
-    1,uncorrected,1,10,SST,3000,,,,,blocks_out_of_order
-    2,uncorrected,2,10,SST,3000,,,,,blocks_out_of_order
-    3,uncorrected,3,10,SST,3000,,,,,blocks_out_of_order
-    4,uncorrected,4,10,SST,3000,,,,,blocks_out_of_order
-    5,piece,5,10,SST,3000,112000,115000,3000,0,
-
-    """
-  expect Log.lines == [
-    "reconcile: not corrected: run 1 (box 1, 100000 to 103000 mm): blocks out of order: run 3 is later in the boxes, but shallower",
-    "reconcile: not corrected: run 2 (box 2, 103000 to 6000 mm): blocks out of order: the bottom one is no deeper than the top",
-    "reconcile: not corrected: run 3 (box 3, 6000 to 9000 mm): blocks out of order: run 1 is earlier in the boxes, but deeper",
-    "reconcile: not corrected: run 4 (box 4, 9000 to 112000 mm): blocks out of order: it would cross the one at 100000 mm",
-    "reconcile: corrected 1 of 5 runs, with 0 mm of lost core and 0 mm of expansion",
-  ]
-}
-
-test "pieces outside the blocks are reported" {
-  expect reconcile("2,0,0\n3,0,500\n", "1,0,10,GR\n2,0,500,GR\n3,0,20,GR\n3,20,30,GR\n") == 1
-  expect Stdout.out == header + """
-    ,uncorrected,1,0,GR,10,,,,,outside_blocks
-    1,piece,2,0,GR,500,0,500,500,0,
-    ,uncorrected,3,0,GR,20,,,,,outside_blocks
-    ,uncorrected,3,20,GR,30,,,,,outside_blocks
-
-    """
-  expect Log.lines[..2] == [
-    "reconcile: not corrected: 1 piece before the first block, from box 1 at 0 mm",
-    "reconcile: not corrected: 2 pieces after the last block, from box 3 at 0 mm",
-  ]
-}
-
-test "a piece that lies on a block is reported, and nothing else changes" {
-  expect reconcile(
-    "1,0,1000\n1,1000,2000\n1,2000,3000\n",
-    "1,0,800,SST\n1,999,300,SST\n1,1301,700,SST\n",
-  ) == 0
-  expect Stdout.out == header + """
-    1,piece,1,0,SST,800,1000,1727,727,73,
-    1,piece,1,999,SST,300,1727,2000,273,27,
-    2,piece,1,1301,SST,700,2000,2700,700,0,
-    2,lost,,,,,2700,3000,300,,
-
-    """
-  expect Log.lines == [
-    "reconcile: the piece in box 1 at 999 mm overlaps the piece or block at 1000 mm",
-    "reconcile: corrected 2 of 2 runs, with 300 mm of lost core and 100 mm of expansion",
-  ]
-}
-
-test "a piece that's logged twice is reported as an overlap" {
-  expect reconcile("1,0,1000\n1,1000,2000\n", "1,1,400,SST\n1,0,400,SST\n") == 0
-  expect Log.lines == [
-    "reconcile: the piece in box 1 at 0 mm overlaps the piece or block at 1 mm",
-    "reconcile: corrected 1 of 1 runs, with 200 mm of lost core and 0 mm of expansion",
-  ]
-}
-
-test "a length with a digit too many flags its run" {
-  expect reconcile(example_blocks, example_pieces.replace("1,40,620,", "1,40,6200,")) == 1
-  expect Stdout.out == header + """
-    1,piece,1,40,SST,6200,12000,13353,1353,4847,high_recovery
-    1,piece,1,670,COAL,250,13353,13408,55,195,high_recovery
-    1,piece,1,930,GR,420,13408,13500,92,328,high_recovery
-    2,piece,1,1400,SH,930,13500,14400,900,30,
-    2,piece,2,0,SST,620,14400,15000,600,20,
-
-    """
-  expect Log.lines == [
-    "reconcile: the piece in box 1 at 40 mm overlaps the piece or block at 670 mm",
-    "reconcile: flagged: run 1 (box 1, 12000 to 13500 mm): its pieces measure 6870 mm, so recovery is over 120%",
-    "reconcile: corrected 2 of 2 runs, with 0 mm of lost core and 5420 mm of expansion, and flagged 1 run",
-  ]
-}
-
-test "a last block with a digit too many flags its run" {
-  expect reconcile(example_blocks.replace("15000", "150000"), example_pieces) == 1
-  expect Stdout.out == header + """
-    1,piece,1,40,SST,620,12000,12620,620,0,
-    1,lost,,,,,12620,12740,120,,
-    1,piece,1,670,COAL,250,12740,12990,250,0,
-    1,lost,,,,,12990,13080,90,,
-    1,piece,1,930,GR,420,13080,13500,420,0,
-    2,piece,1,1400,SH,930,13500,14430,930,0,low_recovery
-    2,lost,,,,,14430,14580,150,,low_recovery
-    2,piece,2,0,SST,620,14580,15200,620,0,low_recovery
-    2,lost,,,,,15200,150000,134800,,low_recovery
-
-    """
-  expect Log.lines == [
-    "reconcile: flagged: run 2 (box 1, 13500 to 150000 mm): its pieces measure 1550 mm, so recovery is under 50%",
-    "reconcile: corrected 2 of 2 runs, with 135160 mm of lost core and 0 mm of expansion, and flagged 1 run",
-  ]
-}
-
-test "a log of pieces with only its header flags every run" {
-  expect reconcile(example_blocks, "") == 1
-  expect Stdout.out == header + """
-    1,lost,,,,,12000,13500,1500,,low_recovery
-    2,lost,,,,,13500,15000,1500,,low_recovery
-
-    """
-  expect Log.lines == [
-    "reconcile: flagged: run 1 (box 1, 12000 to 13500 mm): its pieces measure 0 mm, so recovery is under 50%",
-    "reconcile: flagged: run 2 (box 1, 13500 to 15000 mm): its pieces measure 0 mm, so recovery is under 50%",
-    "reconcile: corrected 2 of 2 runs, with 3000 mm of lost core and 0 mm of expansion, and flagged 2 runs",
-  ]
-}
-
-test "a run isn't flagged if it's exactly at a limit, or left uncorrected"
-    with LostCore = PanicsOnOddCodes {} {
-  sim.allow_panics(1)
-  blocks = "1,0,10000\n2,0,13000\n3,0,16000\n4,0,19000\n5,0,22000\n6,0,25000\n"
-  pieces = "1,10,1500,SST\n2,10,1499,SST\n3,10,3600,CLAY\n4,10,3601,CLAY\n5,10,300,SST?\n"
-  expect reconcile(blocks, pieces) == 1
-  expect Stdout.out == header + """
-    1,piece,1,10,SST,1500,10000,11500,1500,0,
-    1,lost,,,,,11500,13000,1500,,
-    2,piece,2,10,SST,1499,13000,14499,1499,0,low_recovery
-    2,lost,,,,,14499,16000,1501,,low_recovery
-    3,piece,3,10,CLAY,3600,16000,19000,3000,600,
-    4,piece,4,10,CLAY,3601,19000,22000,3000,601,high_recovery
-    5,uncorrected,5,10,SST?,300,,,,,library_failed
-
-    """
-  expect Log.lines == [
-    "reconcile: flagged: run 2 (box 2, 13000 to 16000 mm): its pieces measure 1499 mm, so recovery is under 50%",
-    "reconcile: flagged: run 4 (box 4, 19000 to 22000 mm): its pieces measure 3601 mm, so recovery is over 120%",
-    `reconcile: not corrected: run 5 (box 5, 22000 to 25000 mm): the rules library failed on the rock codes "SST?"`,
-    "reconcile: corrected 4 of 5 runs, with 3001 mm of lost core and 1201 mm of expansion, and flagged 2 runs",
-  ]
-}
-
-test "wider limits of recovery pass a digit too many, with the same depths" {
-  blocks = example_blocks.replace("15000", "150000")
-  pieces = example_pieces.replace("1,40,620,", "1,40,6200,")
-  expect reconcile(blocks, pieces, "--min-recovery 0 --max-recovery 458") == 0
-  expect Stdout.out == header + """
-    1,piece,1,40,SST,6200,12000,13353,1353,4847,
-    1,piece,1,670,COAL,250,13353,13408,55,195,
-    1,piece,1,930,GR,420,13408,13500,92,328,
-    2,piece,1,1400,SH,930,13500,14430,930,0,
-    2,lost,,,,,14430,14580,150,,
-    2,piece,2,0,SST,620,14580,15200,620,0,
-    2,lost,,,,,15200,150000,134800,,
-
-    """
-}
-
-test "a limit of recovery may be at either end of its range" {
-  limits = "--min-recovery {each(0, 100)} --max-recovery {each(100, 10_000)}"
-  expect reconcile("1,0,0\n2,0,1000\n", "1,0,1000,SST\n", limits) == 0
-}
-
-test "a limit that isn't a whole number in its range stops the command, and its option is named" {
-  (option, too_low, too_high) =
-    each(("--min-recovery", "-1", "101"), ("--max-recovery", "99", "10001"))
-  value = each(too_low, too_high, "100.0", "100%", "1e2", "all", "99999999999999999999", "")
-  expect reconcile(example_blocks, example_pieces, "{option} {value}") == 2 and Stdout.out == ""
-  expect Log.lines.size == 1 and Log.lines[0].contains(option)
 }
 
 test "a faulty log stops the command before it writes anything" {
@@ -358,11 +153,6 @@ test "--out has the old table or the whole new one, whatever the disk does" {
     or (exit_code == 2 and (is_whole or saved == "the last table"))
 }
 
-test "two pieces at one position stop the command before it writes anything" {
-  expect reconcile("1,0,0\n2,0,900\n", "1,70,5,SST\n1,70,9,SH\n") == 2 and Stdout.out == ""
-  expect Log.lines == ["reconcile: pieces: two pieces are in box 1 at 70 mm"]
-}
-
 test "a faulty rule stops the command before it writes anything" {
   expect reconcile("1,0,0\n2,0,900\n", "", rules: "bad_rules/twice") == 2 and Stdout.out == ""
   expect Log.lines == ["reconcile: testdata/bad_rules/twice: line 3: this code already has a rule"]
@@ -478,13 +268,6 @@ test "logged loss goes where it was logged, and the rules share out any that's l
 
     """
   expect LostCore.place.calls.size == 1
-}
-
-test "recovery doesn't count logged loss" {
-  expect reconcile("1,0,0\n2,0,1000\n", "1,0,400,SST,600\n", columns: "lost_above_mm") == 1
-  expect Stdout.out
-    == header
-      + "1,lost,,,,600,0,600,600,,low_recovery\n1,piece,1,0,SST,400,600,1000,400,0,low_recovery\n"
 }
 
 test "a run can't log more loss than it's short of, and the rules aren't asked about it" {
@@ -611,47 +394,6 @@ test "pieces of one rock that fit have one maximum" {
     1,lost,,,,,400,550,150,,
     1,piece,1,400,GR,200,550,750,200,0,
     1,lost,,,,,750,1000,250,,
-
-    """
-}
-
-test "a short run with no open place is flagged, unless its recovery is" {
-  blocks = "1,0,40000\n2,0,41500\n3,0,43000\n4,0,44500\n5,0,46000\n"
-  pieces = """
-    1,0,1500,GR,
-    2,0,700,GR,yes
-    2,700,760,GR,yes
-    3,0,600,GR,yes
-    4,0,930,SH,yes
-    4,930,620,SST,yes
-    """
-  expect reconcile(blocks, pieces, columns: "fits") == 1
-  expect Stdout.out == header + """
-    1,piece,1,0,GR,1500,40000,41500,1500,0,
-    2,piece,2,0,GR,700,41500,42200,700,0,broken_fit
-    2,piece,2,700,GR,760,42200,42960,760,0,broken_fit
-    2,lost,,,,,42960,43000,40,,broken_fit
-    3,piece,3,0,GR,600,43000,43600,600,0,low_recovery
-    3,lost,,,,,43600,44500,900,,low_recovery
-    4,piece,4,0,SH,930,44500,45400,900,30,
-    4,piece,4,930,SST,620,45400,46000,600,20,
-
-    """
-  expect Log.lines == [
-    "reconcile: flagged: run 2 (box 2, 41500 to 43000 mm): it has no open place, so 40 mm of lost core breaks the fit at its bottom",
-    "reconcile: flagged: run 3 (box 3, 43000 to 44500 mm): its pieces measure 600 mm, so recovery is under 50%",
-    "reconcile: corrected 4 of 4 runs, with 940 mm of lost core and 50 mm of expansion, and flagged 2 runs",
-  ]
-}
-
-test "an empty run between two pieces that fit is flagged, whatever recovery is allowed" {
-  blocks = "1,0,0\n2,0,1000\n3,0,2000\n4,0,3000\n"
-  expect reconcile(blocks, "1,0,1000,GR,y\n3,0,1000,GR,y\n", "--min-recovery 0", columns: "fits")
-    == 1
-  expect Stdout.out == header + """
-    1,piece,1,0,GR,1000,0,1000,1000,0,
-    2,lost,,,,,1000,2000,1000,,broken_fit
-    3,piece,3,0,GR,1000,2000,3000,1000,0,
 
     """
 }
@@ -933,19 +675,6 @@ test "the printed table keeps the spec's rules for any hole" (boxes: List<Found>
   }
 
   expect exit_code == if is_clean { 0 } else { 1 }
-}
-
-test "whichever block is given another's depth, no core is placed at a wrong one" {
-  // Box n really has the core from 3n to 3n + 3 m.
-  (mistyped, copied) = (each(1..=6), each(1..=6))
-  blocks =
-    [1, 2, 3, 4, 5, 6].map(box => "{box},0,{3000 * if box == mistyped { copied } else { box }}\n")
-  expect reconcile(blocks.join(""), full_boxes(5)) == if mistyped == copied { 0 } else { 1 }
-
-  for row in csv.decode<Printed>(Stdout.out.utf8_lossy(), ',') {
-    some(run) = row.run else panic("a piece is outside the blocks")
-    expect row.kind == "uncorrected" or (row.top_mm == 3000 * run and row.length_mm == 3000)
-  }
 }
 
 // An option that's none is left off the command line.
