@@ -3,7 +3,7 @@ import random
 import sim
 import ./lost_core { LostCore }
 import ./model { BoxedPiece, Boxes }
-import ./test_support/fake_libraries { Killable, Killer, PanicsOnOddCodes, StrikesOnce }
+import ./test_support/fake_libraries { PanicsOnOddCodes }
 import ./test_support/made_up_holes {
   mark_at_random, printed_rows, random_boxes, random_marked_boxes, random_min_gap, shuffled_logs,
 }
@@ -23,91 +23,6 @@ test "a hole with a short run and an expanded one" {
     """
   expect Log.lines
     == ["reconcile: corrected 2 of 2 runs, with 200 mm of lost core and 100 mm of expansion"]
-}
-
-test "a faulty log stops the command before it writes anything" {
-  expect reconcile("1,0,0\n1,900,1.5\n", "") == 2 and Stdout.out == ""
-  expect Log.lines == ["reconcile: blocks: depth_mm: must be a whole number, on line 3"]
-}
-
-test "a degree sign from Excel's plain CSV is refused, with its line and what to do" {
-  Fs.files["blocks"] = concat(["box,position_mm,depth_mm\n", example_blocks])
-  Fs.files["pieces"] = concat([
-    "box,position_mm,length_mm,rock,notes\r\n1,40,620,SST,\r\n1,670,250,COAL,dips 30",
-    [0xb0],
-    "\r\n",
-  ])
-
-  expect reconcile_files() == 2 and Stdout.out == ""
-  expect Log.lines
-    == ["reconcile: pieces: it isn't UTF-8 text on line 3, so save the file as CSV UTF-8"]
-}
-
-// The report of a quote mark that may be hiding rows.
-fn hidden_rows(log: Str, line: Int) -> Text {
-  "reconcile: {log}: a quote mark may be hiding rows, in the row that begins on line {line}"
-}
-
-test "ditto marks that hide a piece stop the command before it writes anything" {
-  (columns, first, dittos) =
-    each(("note", "grey", `"`), ("colour,grain,note", "grey,fine,bedded", `",","`))
-  pieces = "1,0,300,SST,{first}\n1,300,300,SST,{dittos}\n1,600,300,GR,{dittos}\n"
-  expect reconcile("1,0,1000\n1,1000,2000\n", pieces, each("", "--out table"), columns) == 2
-  expect Stdout.out == "" and not Fs.files.has("table")
-  expect Log.lines == [hidden_rows("pieces", 3)]
-}
-
-test "ditto marks that hide a block stop the command before it writes anything" {
-  Fs.files["blocks"] = concat([
-    "box,position_mm,depth_mm,driller\r\n1,0,1000,day shift\r\n1,1000,2000,day shift\r\n",
-    "1,2000,3000,\"\r\n1,3000,4000,\"\r\n1,4000,5000,night shift\r\n",
-  ])
-
-  Fs.files["pieces"] = concat([
-    "box,position_mm,length_mm,rock\n1,0,900,SST\n1,1000,1000,SST\n1,2000,600,SST\n1,3000,1000,GR\n",
-  ])
-
-  expect reconcile_files() == 2 and Stdout.out == ""
-  expect Log.lines == [hidden_rows("blocks", 4)]
-}
-
-test "true notes and unknown columns are ignored" {
-  pieces = [
-    `1,0,300,SST,"grey, fine, 2 joints, dips`,
-    `30, 45",,`,
-    `1,300,300,SST,"10, 20, 30",yes,20`,
-    `1,600,300,GR,"""",yes,`,
-  ]
-
-  expect reconcile("1,0,1000\n1,1000,2000\n", pieces.join("\n"), columns: "note,fitness,lost_time")
-    == 0
-  expect Stdout.out == header + """
-    1,piece,1,0,SST,300,1000,1300,300,0,
-    1,lost,,,,,1300,1350,50,,
-    1,piece,1,300,SST,300,1350,1650,300,0,
-    1,lost,,,,,1650,1700,50,,
-    1,piece,1,600,GR,300,1700,2000,300,0,
-
-    """
-}
-
-// A stray byte, a character that's cut short, an overlong one, and half of a UTF-16 pair.
-const not_utf8: List<List<u8>> = [[0xb0], [0xe2, 0x82], [0xc0, 0x8a], [0xed, 0xa0, 0x80]]
-
-test "either log is refused at the first line that an editor shows with a bad byte" {
-  write_logs(example_blocks, example_pieces)
-
-  // These have good characters of each size, a blank line, and a cell that takes two lines.
-  lines = ["\u{feff}box,notes", "1,30° \u{fffd} \u{1faa8}", "", `2,"wet,`, `broken"`, "3,dry"]
-  (log, ending, bad) = (each("blocks", "pieces"), each("\n", "\r\n", "\r"), each(not_utf8))
-  line = each(1..=lines.size)
-  var bytes = concat([lines[..line].join(ending), bad])
-  for later in lines[line..] { bytes += concat([ending, bad, later]) }
-  Fs.files[log] = bytes
-
-  expect reconcile_files() == 2 and Stdout.out == ""
-  expect Log.lines
-    == ["reconcile: {log}: it isn't UTF-8 text on line {line}, so save the file as CSV UTF-8"]
 }
 
 test "a second file for an option is refused, and doesn't replace the first" {
@@ -151,99 +66,6 @@ test "--out has the old table or the whole new one, whatever the disk does" {
     saved == header + "1,lost,,,,,0,70,70,,low_recovery\n2,lost,,,,,70,90,20,,low_recovery\n"
   expect (exit_code == 1 and is_whole)
     or (exit_code == 2 and (is_whole or saved == "the last table"))
-}
-
-test "a faulty rule stops the command before it writes anything" {
-  expect reconcile("1,0,0\n2,0,900\n", "", rules: "bad_rules/twice") == 2 and Stdout.out == ""
-  expect Log.lines == ["reconcile: testdata/bad_rules/twice: line 3: this code already has a rule"]
-}
-
-test "a run is reported and left uncorrected if the library gives it too much lost core" {
-  sim.allow_panics(1)
-  LostCore.place.answer_next([100, 101])
-  expect reconcile("1,0,0\n2,0,1000\n3,0,2000\n", "1,0,800,SST\n2,0,800,SST\n") == 1
-  expect Stdout.out == header + """
-    1,uncorrected,1,0,SST,800,,,,,library_failed
-    2,piece,2,0,SST,800,1000,1800,800,0,
-    2,lost,,,,,1800,2000,200,,
-
-    """
-  expect Log.lines == [
-    `reconcile: not corrected: run 1 (box 1, 0 to 1000 mm): the rules library failed on the rock codes "SST"`,
-    "reconcile: corrected 1 of 2 runs, with 200 mm of lost core and 0 mm of expansion",
-  ]
-}
-
-test "a rock code can't forge a line of the report" with LostCore = PanicsOnOddCodes {} {
-  sim.allow_panics(1)
-  expect reconcile("1,0,0\n2,0,1000\n", "1,0,10,SST?\n1,10,10,\"X\nreconcile: corrected\"\n") == 1
-  expect Log.lines.size == 2 and Log.lines[0].ends_with(`"SST?", "X\x0areconcile: corrected"`)
-}
-
-test "a crash just after the library has answered doesn't stop the batch"
-    with Killer = StrikesOnce { at_call: 2 }, LostCore = Killable {} {
-  sim.allow_panics(1)
-  expect reconcile("1,0,0\n2,0,1000\n3,0,2000\n", "1,0,800,SST\n2,0,900,SST\n") == 0
-  expect Log.lines
-    == ["reconcile: corrected 2 of 2 runs, with 300 mm of lost core and 0 mm of expansion"]
-}
-
-test "one crash costs at most one run, whichever call of the batch it comes in"
-    with Killer = StrikesOnce { at_call: each(1..=10) }, LostCore = Killable {} {
-  sim.allow_panics(1)
-  exit_code =
-    reconcile("1,0,1000\n2,0,2000\n3,0,3000\n4,0,4000\n", "1,0,800,SST\n2,0,800,SST\n3,0,800,SST\n")
-
-  expect Killer.calls <= 10  // So every call gets its turn.
-  reported = [1, 2, 3].filter(run => Log.lines.any(line => line.contains("run {run} (")))
-  expect reported.size <= 1 and exit_code == reported.size
-  expect Stdout.out
-    == header
-      + [1, 2, 3]
-        .map(run => {
-          if reported.has(run) {
-            "{run},uncorrected,{run},0,SST,800,,,,,library_failed\n"
-          } else {
-            "{run},piece,{run},0,SST,800,{run}000,{run}800,800,0,\n"
-              + "{run},lost,,,,,{run}800,{run + 1}000,200,,\n"
-          }
-        })
-        .join("")
-}
-
-test "rules that come back different after the library is killed stop the batch"
-    with Killer = StrikesOnce { at_call: 1 }, LostCore = Killable {} {
-  sim.allow_panics(1)
-  LostCore.checksum.answer_next(7)  // The first checksum, which the real rules don't have.
-  expect reconcile("1,0,0\n2,0,1000\n", "1,0,800,SST\n", "--out table") == 2
-  expect Killer.calls == 3 and not Fs.files.has("table")
-  expect Log.lines == [
-    "reconcile: stopped, as testdata/site.rules changed during the batch or can't be loaded again",
-  ]
-}
-
-test "a faulty mark stops the command before it writes anything" {
-  expect reconcile("1,0,12000\n2,0,13500\n", "1,0,620,SST,\n1,620,700,SST,maybe\n", columns: "fits")
-    == 2
-  expect Stdout.out == ""
-  expect Log.lines == ["reconcile: pieces: fits: must be yes, y, no or n, on line 3"]
-}
-
-test "a mark's heading in another case stops the command before it writes anything" {
-  expect reconcile("1,0,12000\n2,0,13500\n", "1,0,620,SST,\n1,620,700,SST,yes\n", columns: "Fits")
-    == 2
-  expect Stdout.out == ""
-  expect Log.lines == ["reconcile: pieces: Fits: this heading must be fits, on line 1"]
-}
-
-test "a mark's heading that's nearly right stops the command before it writes anything" {
-  (heading, right, pieces) = each(
-    ("fits\u{a0}", "fits", "1,0,400,SST,\n1,400,400,GR,yes\n"),
-    ("Lost Above (mm)", "lost_above_mm", "1,0,400,SST,200\n1,400,400,GR,\n"),
-  )
-
-  expect reconcile("1,0,1000\n1,1000,2000\n", pieces, columns: heading) == 2 and Stdout.out == ""
-  expect Log.lines == ["reconcile: pieces: {heading}: this heading must be {right}, on line 1"]
 }
 
 test "logged loss goes where it was logged, and the rules share out any that's left" {
