@@ -18,6 +18,15 @@ test "a hole with a short run and an expanded one" {
     == ["reconcile: corrected 2 of 2 runs, with 200 mm of lost core and 100 mm of expansion"]
 }
 
+test "a chip can shrink to nothing, and the table quotes odd rock codes for a spreadsheet" {
+  expect reconcile("1,0,1000\n2,0,2000\n", "1,0,1,GR\n1,10,550,=A1\n1,570,549,\"SH, wet\"\n") == 0
+  expect Stdout.out.utf8_lossy().lines()[1..] == [
+    "1,piece,1,0,GR,1,1000,1000,0,1,",
+    `"1","piece","1","10","'=A1","550","1000","1500","500","50",""`,
+    `1,piece,1,570,"SH, wet",549,1500,2000,500,49,`,
+  ]
+}
+
 test "a second file for an option is refused, and doesn't replace the first" {
   Fs.files["more_pieces"] = concat(["box,position_mm,length_mm,rock\n2,0,1000,SST\n"])
   expect reconcile("1,0,0\n2,0,1000\n3,0,2000\n", "1,0,1000,SST\n", "--pieces more_pieces") == 2
@@ -45,6 +54,11 @@ test "--out saves the table" {
 test "--out can't be an input" {
   expect reconcile("1,0,0\n", "", "--out {each("blocks", "pieces")}") == 2
   expect Log.lines[0].starts_with("reconcile: --out would overwrite the input")
+}
+
+test "--out can't be an input by another name" {
+  expect reconcile("1,0,1000\n1,1000,2000\n", "1,0,900,SST\n", "--out ./pieces") == 2
+  expect Stdout.out == "" and Log.lines == ["reconcile: --out would overwrite the input pieces"]
 }
 
 test "--out has the old table or the whole new one, whatever the disk does" {

@@ -92,6 +92,12 @@ test "ditto marks that hide a block stop the command before it writes anything" 
   expect Log.lines == [hidden_rows("blocks", 4)]
 }
 
+test "ditto marks beside a true note of two lines stop the command" {
+  pieces = "1,0,300,SST,grey,fine\n1,300,300,SST,\"\nwet\",\"\n1,600,300.0,GR,,\"\n"
+  expect reconcile("1,0,1000\n1,1000,2000\n", pieces, columns: "note,grain") == 2
+  expect Stdout.out == "" and Log.lines == [hidden_rows("pieces", 3)]
+}
+
 test "true notes and unknown columns are ignored" {
   pieces = [
     `1,0,300,SST,"grey, fine, 2 joints, dips`,
@@ -108,6 +114,24 @@ test "true notes and unknown columns are ignored" {
     1,piece,1,300,SST,300,1350,1650,300,0,
     1,lost,,,,,1650,1700,50,,
     1,piece,1,600,GR,300,1700,2000,300,0,
+
+    """
+}
+
+test "true headings and notes may have line breaks and inch marks" {
+  pieces = [
+    "1,0,300,SST,\"\nwet\n\"",
+    "1,300,300,COAL,\"\ndull, banded, soft, broken\"",
+    `1,600,330,GR,"6"" vein"`,
+  ]
+
+  expect reconcile("1,0,1000\n1,1000,2000\n", pieces.join("\n"), columns: "\"note,\nif any\"") == 0
+  expect Stdout.out == header + """
+    1,piece,1,0,SST,300,1000,1300,300,0,
+    1,lost,,,,,1300,1340,40,,
+    1,piece,1,300,COAL,300,1340,1640,300,0,
+    1,lost,,,,,1640,1670,30,,
+    1,piece,1,600,GR,330,1670,2000,330,0,
 
     """
 }

@@ -11,6 +11,42 @@ test "a faulty rule stops the command before it writes anything" {
   expect Log.lines == ["reconcile: testdata/bad_rules/twice: line 3: this code already has a rule"]
 }
 
+test "a second rule for a code is refused in either case, on a line that counts the comments" {
+  rules = "bad_rules/twice_with_comments"
+  expect reconcile("1,0,1000\n1,1000,2000\n", "1,0,900,SST\n", rules: rules) == 2
+  expect Stdout.out == ""
+  expect Log.lines == ["reconcile: testdata/{rules}: line 5: this code already has a rule"]
+}
+
+test "the first rock that's odd or has no rule decides a short run's problem, and a full run has none"
+    with LostCore = PanicsOnOddCodes {} {
+  sim.allow_panics(1)
+  blocks = "1,0,1000\n2,0,2000\n3,0,3000\n4,0,4000\n5,0,5000\n"
+  pieces = """
+    1,0,400,LST
+    1,400,400,SST?
+    2,0,400,SST?
+    2,400,400,LST
+    3,0,500,LST
+    3,500,500,SST?
+    4,0,899,coal
+    """
+  expect reconcile(blocks, pieces, rules: "no_default.rules") == 1
+  expect Stdout.out == header + """
+    1,uncorrected,1,0,LST,400,,,,,no_rule
+    1,uncorrected,1,400,SST?,400,,,,,no_rule
+    2,uncorrected,2,0,SST?,400,,,,,library_failed
+    2,uncorrected,2,400,LST,400,,,,,library_failed
+    3,piece,3,0,LST,500,3000,3500,500,0,
+    3,piece,3,500,SST?,500,3500,4000,500,0,
+    4,lost,,,,,4000,4050,50,,
+    4,piece,4,0,coal,899,4050,4949,899,0,
+    4,lost,,,,,4949,5000,51,,
+
+    """
+  expect Log.lines[0].ends_with(`there's no rule for the rock code "LST"`)
+}
+
 test "a run is reported and left uncorrected if the library gives it too much lost core" {
   sim.allow_panics(1)
   LostCore.place.answer_next([100, 101])

@@ -1,5 +1,5 @@
 // Pieces that lie outside the blocks, or on top of another piece or a block.
-import ../main { header, reconcile }
+import ../main { header, reconcile, reconcile_files }
 
 with main
 
@@ -15,6 +15,29 @@ test "pieces outside the blocks are reported" {
   expect Log.lines[..2] == [
     "reconcile: not corrected: 1 piece before the first block, from box 1 at 0 mm",
     "reconcile: not corrected: 2 pieces after the last block, from box 3 at 0 mm",
+  ]
+}
+
+test "the boxes decide where a piece lies, whatever order the rows and columns are in" {
+  Fs.files["blocks"] =
+    concat(["depth_mm,driller,box,position_mm\n6500,night,10,0\n5000,day,2,100\n"])
+  Fs.files["pieces"] = concat([
+    "rock,length_mm,position_mm,box\nSH,250,0,10\nSST,600,0,9\nGR,80,0,2\nCLAY,700,100,2\n",
+  ])
+
+  expect reconcile_files() == 1
+  expect Stdout.out == header + """
+    ,uncorrected,2,0,GR,80,,,,,outside_blocks
+    1,lost,,,,,5000,5150,150,,
+    1,piece,2,100,CLAY,700,5150,5850,700,0,
+    1,piece,9,0,SST,600,5850,6450,600,0,
+    1,lost,,,,,6450,6500,50,,
+    ,uncorrected,10,0,SH,250,,,,,outside_blocks
+
+    """
+  expect Log.lines[..2] == [
+    "reconcile: not corrected: 1 piece before the first block, from box 2 at 0 mm",
+    "reconcile: not corrected: 1 piece after the last block, from box 10 at 0 mm",
   ]
 }
 
@@ -47,4 +70,9 @@ test "a piece that's logged twice is reported as an overlap" {
 test "two pieces at one position stop the command before it writes anything" {
   expect reconcile("1,0,0\n2,0,900\n", "1,70,5,SST\n1,70,9,SH\n") == 2 and Stdout.out == ""
   expect Log.lines == ["reconcile: pieces: two pieces are in box 1 at 70 mm"]
+}
+
+test "two pieces at one position are refused after a sound piece too" {
+  expect reconcile("1,0,1000\n1,1000,2000\n", "1,0,400,SST\n1,400,300,SH\n1,400,200,GR\n") == 2
+  expect Stdout.out == "" and Log.lines == ["reconcile: pieces: two pieces are in box 1 at 400 mm"]
 }
