@@ -1,5 +1,6 @@
 // Reads the geologist's two logs, which are CSV files with a header row.
 import csv
+import ./ditto_marks
 import ./hole { Block, Piece }
 
 // Both a piece that was logged twice and a mistyped position would move the run's other pieces.
@@ -23,15 +24,6 @@ pub data MisspeltHeading { heading: Text, right: Text, line: Int }
 
 pub MisspeltHeading is Shown {
   fn text(self) -> Text { "{@heading}: this heading must be {@right}, on line {@line}" }
-}
-
-// CSV takes all that's between two ditto marks for one quoted cell. Its row begins on `line`.
-pub data HiddenRows { line: Int }
-
-pub HiddenRows is Shown {
-  fn text(self) -> Text {
-    "a quote mark may be hiding rows, in the row that begins on line {@line}"
-  }
 }
 
 pub fn as_text(bytes: [u8]) -> Str {
@@ -61,7 +53,7 @@ pub fn read_blocks(text: Str) -> List<Block> {
     csv.decode<Block>(text, ',', options) returns rows and result == rows
   }
 
-  refuse_hidden_rows(text)
+  ditto_marks.refuse_hidden_rows(text)
   csv.decode<Block>(text, ',', options)
 }
 
@@ -79,7 +71,7 @@ pub fn read_pieces(text: Str) -> List<Piece> {
     }
   }
 
-  refuse_hidden_rows(text)
+  ditto_marks.refuse_hidden_rows(text)
   refuse_misspelt_headings(text)
   pieces = csv.decode<Piece>(text, ',', options)
   var taken = Set<(Int, Int)>()
@@ -92,61 +84,6 @@ pub fn read_pieces(text: Str) -> List<Piece> {
   }
 
   pieces
-}
-
-fn refuse_hidden_rows(text: Str) {
-  if not text.has('"') { return }
-
-  // Faulty CSV is left for `csv.decode` to refuse, since that names the first fault of any kind.
-  var reader = csv.reader(text, ','), is_header = true
-  while reader.next() catch _ { false } {
-    if may_hide_rows(reader.row, is_header) { fail HiddenRows { line: reader.line } }
-    is_header = false
-  }
-}
-
-const line_breaks = ascii_set("\r\n")
-const separators = ascii_set(",\r\n")
-
-fn may_hide_rows(row: [Text], is_header: Bool) -> Bool {
-  // Ditto marks in the header would change how many cells a whole row seems to have.
-  if is_header and row.any(is_dittoed_heading) { return true }
-  if not row.any(has_line_break) { return false }
-  if row.any(cell => has_line_break(cell) and has_three_numbers(cell)) { return true }
-
-  // That misses a row with a number such as 300.0, or whose numbers several pairs of ditto marks
-  // share out.
-  [1, 2].any(least => joins_whole_rows(row, least))
-}
-
-fn has_line_break(cell: Str) -> Bool { cell.find_in(line_breaks) is not none }
-
-// A row of either log has three numbers, and a true note of several lines seldom does.
-fn has_three_numbers(cell: Str) -> Bool { cell.split_in(separators).count(is_just_digits) >= 3 }
-
-fn is_just_digits(part: Str) -> Bool {
-  not part.is_blank() and part.char_list().all(c => c.is_digit() or c.is_space())
-}
-
-// Whether this row's first line and a later one would each be a whole row, if the cells that have
-// at least so many ditto marks around them weren't quoted. A cell with just one may be a true note,
-// or may end at an inch mark.
-fn joins_whole_rows(row: [Text], least: Int) -> Bool {
-  unquoted = row.map(cell => if ditto_marks_around(cell) >= least { cell[..] } else { "" })
-  text = unquoted.join(",")
-  widths = text.split_in(line_breaks).map(line => line.count(",") + 1)
-  widths[0] == row.size and widths[1..].any(width => width >= row.size)
-}
-
-// Any words between two ditto marks would have a comma beside them, as no row has just one cell.
-fn is_dittoed_heading(cell: Str) -> Bool {
-  ditto_marks_around(cell) == 2 and (cell.has(',') or cell.is_blank())
-}
-
-// Counts those of a cell's two quote marks that stood alone between separators.
-fn ditto_marks_around(cell: Str) -> Int {
-  inside = cell.trim_chars(padding).bytes
-  [inside.first(), inside.last()].count(end => end is some(byte) and separators.has(byte))
 }
 
 fn refuse_misspelt_headings(text: Str) {
