@@ -1,5 +1,6 @@
 // Decides which runs have their blocks in order. Run i lies between blocks i and i + 1.
-import ./placement { Millimetres, Span }
+import ./placement { Span }
+import ./units { Millimetres }
 
 pub type Order = in_order(Span) | out_of_order(Disorder)
 

@@ -2,9 +2,10 @@
 import ./block_order { Disorder }
 import ./hole { Run }
 import ./marks { Conflict, all_logged_loss, can_be_true, is_open, logged_loss, stick_tops }
-import ./placement { Millimetres, Placement, is_fair_share }
+import ./placement { Placement, is_fair_share }
 import ./rulebook { Advice, Rulebook }
 import ./small_gaps { MinGap, gap_due }
+import ./units { Millimetres }
 
 pub type Problem =
   | out_of_order(Disorder)

@@ -2,7 +2,7 @@ import grants
 import sim
 import ./hole { Block, Hole, Piece }
 import ./lost_core { LostCore }
-import ./placement { Length }
+import ./units { Length }
 
 fn site_rulebook() -> Rulebook { Rulebook.open(grants.readable("testdata/site.rules")) }
 

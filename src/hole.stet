@@ -1,7 +1,7 @@
 // Sorts a hole's blocks and pieces by where they lie in the boxes, and divides them into runs.
 import csv
 import ./block_order { Order, has_disorder, is_repeated, is_rising, is_sound }
-import ./placement { Length, Millimetres }
+import ./units { Length, Millimetres }
 
 pub type BoxNumber = Int where it >= 0, "can't be negative"
 

@@ -1,7 +1,7 @@
 // The site's older library of lost-core rules, which is in lostcore/. lost_core.c answers the port.
 import glue
 import grants
-import ./placement { Length, Millimetres }
+import ./units { Length, Millimetres }
 
 // The library's table of rules for each rock type, which stays in the library's own process.
 pub foreign type Rules

@@ -1,7 +1,7 @@
 // Applies the geologist's marks to a run's lost core. A run of n pieces has n + 1 places for loss:
 // place i is above piece i, and place n is at the bottom.
 import ./hole { Piece, Run }
-import ./placement { Millimetres }
+import ./units { Millimetres }
 
 // Why a run's marks can't be true.
 pub type Conflict =

@@ -1,5 +1,5 @@
 import ./hole { BoxNumber }
-import ./placement { Length, Millimetres }
+import ./units { Length, Millimetres }
 
 fn block(box: BoxNumber, position_mm: Millimetres) -> Block {
   Block { box, position_mm, depth_mm: 0 }

@@ -1,8 +1,5 @@
 // Places the pieces of one run between its two blocks. Every length and depth is in millimetres.
-
-// The rules library counts in C's long, which may have only 32 bits. That's over 2,000 km.
-pub type Millimetres = Int where 0 <= it <= 2_147_483_647, "must be from 0 to 2,147,483,647"
-pub type Length = Int where 1 <= it <= 2_147_483_647, "must be from 1 to 2,147,483,647"
+import ./units { Length, Millimetres }
 
 // The depths of a run's two blocks, once they're known to be in order.
 pub data Span { top: Millimetres, bottom: Millimetres } where top < bottom

@@ -1,5 +1,5 @@
 import ./hole { Block, Hole, Piece }
-import ./placement { Length, Millimetres }
+import ./units { Length, Millimetres }
 
 // The flag for a run of this length, with pieces of these lengths.
 fn flag_of(limits: Limits, length: Millimetres, lengths: [Length]) -> Flag? {

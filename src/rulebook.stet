@@ -3,7 +3,7 @@ import grants
 import reopen
 import tasks
 import ./lost_core { LostCore, NoRule, Rules }
-import ./placement { Length, Millimetres }
+import ./units { Length, Millimetres }
 
 pub type Rulebook { rules: Rules, checksum: u32 }
 

@@ -2,7 +2,7 @@
 // lost core, and places are numbered as in marks.stet.
 import ./hole { Run }
 import ./marks { logged_loss }
-import ./placement { Millimetres }
+import ./units { Millimetres }
 
 pub type MinGap = Int where 0 <= it <= 10_000, "must be from 0 to 10000"
 

@@ -5,8 +5,9 @@ import ./marks {
   all_logged_loss, can_be_true, has_open_place, is_inside_stick, is_open, logged_loss, loss_due,
   losses_due, measured_above, moved_to, moves, stick_tops,
 }
-import ./placement { Millimetres, Placement }
+import ./placement { Placement }
 import ./small_gaps { carried_to, gap_due, is_kept, takes_last_gap }
+import ./units { Millimetres }
 
 // Whether `split` is `whole` with piece `at` logged as two that fit.
 pub spec fn is_split(whole: Run, split: Run, at: Int) -> Bool {

@@ -1,7 +1,7 @@
 // Stand-ins for the rules library, which crash in ways that a test can survive.
 import ../lost_core { LostCore, NoRule, Rules }
 import ../model
-import ../placement { Length, Millimetres }
+import ../units { Length, Millimetres }
 
 // A real crash of the library would end the test. So this panics in its place, as the call would,
 // and leaves everything else to the library.
