@@ -129,8 +129,8 @@ pub fn correct(run: Run, rulebook: Rulebook, min_gap: MinGap = 0) -> Outcome {
 
   if shortfall <= 0 { return :corrected(Placement.squeeze(span, lengths)) }
 
-  rocks = marks.sticks(run).map(first => run.pieces[first].rock)
-  rest = shortfall - marks.logged_mm(run)
+  rocks = marks.find_stick_tops(run).map(first => run.pieces[first].rock)
+  rest = shortfall - marks.all_logged_loss_mm(run)
   advice: Advice = if rest > 0 {
     rulebook.advise(rocks, rest)
   } else {

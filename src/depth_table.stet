@@ -44,7 +44,7 @@ pub fn stray_rows(pieces: [Piece]) -> List<Row> {
 
 // Each piece has one row, in order, with its own measurements and any depths that it was given.
 pub spec fn are_run_rows(rows: [Row], run: Run, outcome: Outcome, flag: Flag?) -> Bool {
-  shown(rows) == logged(run.pieces)
+  shown_measurements(rows) == measurements_of(run.pieces)
     and (every row in rows { row.run == run.number })
     and match outcome {
       :corrected(placement) => fills(rows, placement.span)
@@ -56,7 +56,7 @@ pub spec fn are_run_rows(rows: [Row], run: Run, outcome: Outcome, flag: Flag?) -
 }
 
 pub spec fn are_stray_rows(rows: [Row], pieces: [Piece]) -> Bool {
-  shown(rows) == logged(pieces)
+  shown_measurements(rows) == measurements_of(pieces)
     and (every row in rows { row.run is none })
     and are_uncorrected(rows, "outside_blocks")
 }
@@ -64,7 +64,7 @@ pub spec fn are_stray_rows(rows: [Row], pieces: [Piece]) -> Bool {
 // What the geologist wrote down about a piece.
 pub spec data Measurement { box: Int?, position_mm: Int?, length_mm: Int?, rock: Text? }
 
-pub spec fn logged(pieces: [Piece]) -> [Measurement] {
+pub spec fn measurements_of(pieces: [Piece]) -> [Measurement] {
   pieces.map(piece => Measurement {
     box: piece.box,
     position_mm: piece.position_mm,
@@ -73,7 +73,7 @@ pub spec fn logged(pieces: [Piece]) -> [Measurement] {
   })
 }
 
-pub spec fn shown(rows: [Row]) -> [Measurement] {
+pub spec fn shown_measurements(rows: [Row]) -> [Measurement] {
   piece_rows(rows).map(row => Measurement {
     box: row.box,
     position_mm: row.position_mm,
@@ -165,7 +165,7 @@ pub spec fn are_uncorrected(rows: [Row], problem: Str) -> Bool {
 
 fn corrected_rows(run: Run, placement: Placement, flag: Flag?) -> List<Row> {
   require placement.pieces.size == run.pieces.size
-  claim shown(result) == logged(run.pieces)
+  claim shown_measurements(result) == measurements_of(run.pieces)
   claim every row in result { row.run == run.number }
   claim fills(result, placement.span)
   claim has_depths(result, placement)
@@ -181,7 +181,7 @@ fn corrected_rows(run: Run, placement: Placement, flag: Flag?) -> List<Row> {
     invariant rows.last()?.bottom_mm == placement.pieces[..at].last()?.bottom
     invariant every i in 1..rows.size { rows[i].top_mm == rows[i - 1].bottom_mm }
     invariant every row in rows { lies_within(row, placement.span) }
-    invariant shown(rows) == logged(run.pieces[..at])
+    invariant shown_measurements(rows) == measurements_of(run.pieces[..at])
     invariant shown_losses(rows) == losses_at(run, placement, at)
     invariant piece_rows(rows).size == at
     invariant every i, row in piece_rows(rows) { is_placed_at(row, placement.pieces[i]) }
@@ -209,7 +209,7 @@ fn corrected_rows(run: Run, placement: Placement, flag: Flag?) -> List<Row> {
 }
 
 fn lost_row(run: Run, place: Int, length: Int, bottom: Int, problem: Text?) -> Row {
-  logged_loss = marks.logged_at(run, place)
+  logged_loss = marks.logged_loss_mm(run, place)
   Row {
     run: run.number,
     kind: :lost,

@@ -22,13 +22,13 @@ pub fn breaks_a_fit(run: Run) -> Bool {
     and run.measured_mm() < run.bottom.depth_mm - run.top.depth_mm
 }
 
-pub fn logged_at(run: Run, place: Int) -> Int {
+pub fn logged_loss_mm(run: Run, place: Int) -> Int {
   claim result == logged_loss(run, place)
 
   (run.pieces.get(place - 1)?.lost_below_mm else 0) + (run.pieces.get(place)?.lost_above_mm else 0)
 }
 
-pub fn logged_mm(run: Run) -> Int {
+pub fn all_logged_loss_mm(run: Run) -> Int {
   claim result == all_logged_loss(run)
 
   proof logged_loss_adds_up(run, run.pieces.size)
@@ -48,13 +48,13 @@ pub fn conflict(run: Run, shortfall: Int) -> Conflict? {
     }
   }
 
-  logged = logged_mm(run)
+  logged = all_logged_loss_mm(run)
   if logged > shortfall { :too_much(logged, shortfall) } else { none }
 }
 
 // To the rules, neighbours that fit and have the same rock code are one piece, which is called a
-// stick here. Returns the index of each stick's first piece.
-pub fn sticks(run: Run) -> List<Int> {
+// stick here. Returns the place above each stick, which is the index of its first piece.
+pub fn find_stick_tops(run: Run) -> List<Int> {
   claim result == stick_tops(run)
 
   List
@@ -80,8 +80,9 @@ pub fn losses(run: Run, gaps: [Millimetres], rest: Millimetres) -> List<Millimet
   }
 
   destination = destinations(run)
-  var lost: List<Millimetres> = List.filled_by(destination.size, place => logged_at(run, place))
-  for stick, place in sticks(run) {
+  var lost: List<Millimetres> =
+    List.filled_by(destination.size, place => logged_loss_mm(run, place))
+  for stick, place in find_stick_tops(run) {
     invariant lost.size == destination.size
     invariant lost.sum() == all_logged_loss(run) + gaps[..stick].sum()
     invariant every to, so_far in lost {
@@ -139,7 +140,8 @@ fn nearest(open: [Int], place: Int, core_above: [Int]) -> Int? {
   if up < down { above } else { below }
 }
 
-// The rest of this file says what the marks mean, for claims.
+// The rest of this file says what the marks mean, for claims. The code never calls these. Where it
+// works out the same thing it has a like name, as `logged_loss_mm` has for `logged_loss`.
 
 pub spec fn is_open(run: Run, place: Int) -> Bool {
   if 0 <= place < run.pieces.size {

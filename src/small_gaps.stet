@@ -57,7 +57,7 @@ pub fn close_up(run: Run, edit lost: [Millimetres], min_gap: MinGap) {
 
     last_gap = place
     length = lost[place] + carried
-    if length < min_gap and marks.logged_at(run, place) == 0 {
+    if length < min_gap and marks.logged_loss_mm(run, place) == 0 {
       lost[place] = 0
       carried = length
     } else {
