@@ -1,19 +1,14 @@
 import grants
 import sim
-import ./hole { Block, Hole, Piece }
+import ./hole { Piece, run_between }
 import ./lost_core { LostCore }
+import ./rulebook { site_rulebook }
 import ./units { Length }
-
-fn site_rulebook() -> Rulebook { Rulebook.open(grants.readable("testdata/site.rules")) }
 
 // A run from 10,000 mm down to `bottom`, with pieces of these rocks and lengths.
 fn run_to(bottom: Millimetres, pieces: [(Str, Length)]) -> Run {
-  blocks: List<Block> = [
-    Block { box: 1, position_mm: 0, depth_mm: 10_000 },
-    Block { box: 2, position_mm: 0, depth_mm: bottom },
-  ]
   boxed = pieces.map(((rock, length_mm)) => Piece { box: 1, position_mm: 0, length_mm, rock })
-  Hole.new(blocks, boxed).runs[0]
+  run_between(10_000, bottom, boxed)
 }
 
 fn depths(outcome: Outcome) -> List<(Int, Int)> {

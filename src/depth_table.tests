@@ -1,4 +1,4 @@
-import ./hole { Block, Hole }
+import ./hole { run_between }
 import ./placement { Span }
 
 const span = Span { top: 10_000, bottom: 11_000 }
@@ -15,12 +15,7 @@ fn lines(rows: [Row]) -> List<Text> {
 }
 
 fn run_lines(outcome: Outcome, flag: Flag? = none) -> List<Text> {
-  top = Block { box: 4, position_mm: 0, depth_mm: span.top }
-  bottom = Block { box: 4, position_mm: 800, depth_mm: span.bottom }
-
-  // Six empty runs come first.
-  hole = Hole.new(List.filled(7, top) + [bottom], pieces)
-  lines(run_rows(hole.runs[6], outcome, flag))
+  lines(run_rows(run_between(span.top, span.bottom, pieces, number: 7), outcome, flag))
 }
 
 test "the header comes once" {

@@ -6,6 +6,18 @@ fn piece(box: BoxNumber, position_mm: Millimetres, rock: Str) -> Piece {
   Piece { box, position_mm, length_mm: 100, rock }
 }
 
+// Returns a run between blocks at these depths, for other modules' tests. Any runs that come before
+// it in its hole are empty.
+pub fn run_between(
+  top: Millimetres,
+  bottom: Millimetres,
+  pieces: [Piece],
+  number: Size = 1,
+) -> Run {
+  blocks = List.filled(number, block(0, 0, top)) + [block(Int.max_value(), 0, bottom)]
+  Hole.new(blocks, pieces).runs[number - 1]
+}
+
 fn rocks(pieces: [Piece]) -> Text { pieces.map(each_piece => each_piece.rock).join(" ") }
 
 test "pieces go to the run that they lie in, whatever order they were logged in" {

@@ -1,14 +1,10 @@
-import ./hole { Block, Hole, Piece }
+import ./hole { Piece, run_between }
 import ./units { Length, Millimetres }
 
 // The flag for a run of this length, with pieces of these lengths.
 fn flag_of(limits: Limits, length: Millimetres, lengths: [Length]) -> Flag? {
-  blocks: List<Block> = [
-    Block { box: 1, position_mm: 0, depth_mm: 0 },
-    Block { box: 2, position_mm: 0, depth_mm: length },
-  ]
   pieces = lengths.map(length_mm => Piece { box: 1, position_mm: 0, length_mm, rock: "SST" })
-  limits.flag(Hole.new(blocks, pieces).runs[0])
+  limits.flag(run_between(0, length, pieces))
 }
 
 test "recovery isn't rounded" {

@@ -2,7 +2,7 @@
 import sim
 import ./lost_core { LostCore }
 
-fn site_rulebook() -> Rulebook { Rulebook.open(grants.readable("testdata/site.rules")) }
+pub fn site_rulebook() -> Rulebook { Rulebook.open(grants.readable("testdata/site.rules")) }
 
 test "the library's answer is passed on" {
   expect site_rulebook().advise(["COAL"], 100) == :gaps([50, 50])

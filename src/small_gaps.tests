@@ -1,4 +1,4 @@
-import ./hole { Block, Hole, Piece }
+import ./hole { Piece, run_between }
 
 // Returns these losses once they're closed up, in a run that logs 1 mm at each place in `logged`.
 fn closed_up(
@@ -6,10 +6,6 @@ fn closed_up(
   min_gap: MinGap,
   logged: [Int] = [],
 ) -> List<Millimetres> {
-  blocks: List<Block> = [
-    Block { box: 1, position_mm: 0, depth_mm: 0 },
-    Block { box: 2, position_mm: 0, depth_mm: lost.sum() + lost.size - 1 },
-  ]
   pieces = List.filled_by(lost.size - 1, at => Piece {
     box: 1,
     position_mm: at,
@@ -19,7 +15,7 @@ fn closed_up(
     lost_below_mm: if logged.has(at + 1) { 1 } else { 0 },
   })
 
-  close_up(Hole.new(blocks, pieces).runs[0], edit lost, min_gap)
+  close_up(run_between(0, lost.sum() + pieces.size, pieces), edit lost, min_gap)
   lost
 }
 
