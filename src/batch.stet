@@ -3,7 +3,7 @@ import io
 import system
 import ./correction { Outcome, Problem }
 import ./depth_table { Encoder, Row, are_run_rows, are_stray_rows }
-import ./hole { Hole, Piece, Run }
+import ./hole { Hole, Piece, Run, shortfall_of }
 import ./marks
 import ./recovery { Flag, Limits, is_over, is_under }
 import ./rulebook { Rulebook }
@@ -199,7 +199,7 @@ spec fn flag_due(run: Run, outcome: Outcome, limits: Limits) -> Flag? {
 spec fn corrected_flag_due(run: Run, limits: Limits) -> Flag? {
   if is_under(run, limits.min) { return :low_recovery }
   if is_over(run, limits.max) { return :high_recovery }
-  if marks.shortfall_of(run) > 0 and not marks.has_open_place(run) { :broken_fit } else { none }
+  if shortfall_of(run) > 0 and not marks.has_open_place(run) { :broken_fit } else { none }
 }
 
 // Whether these are the right rows for this part of the table, counting from 0.
@@ -290,10 +290,8 @@ fn report_flag(run: Run, flag: Flag, limits: Limits) {
   why: LogLine = match flag {
     :low_recovery => "its pieces measure {measured} mm, so recovery is under {limits.min}%"
     :high_recovery => "its pieces measure {measured} mm, so recovery is over {limits.max}%"
-    :broken_fit => {
-      lost = run.bottom.depth_mm - run.top.depth_mm - measured
-      "it has no open place, so {lost} mm of lost core breaks the fit at its bottom"
-    }
+    :broken_fit =>
+      "it has no open place, so {run.shortfall_mm()} mm of lost core breaks the fit at its bottom"
   }
 
   Log.line("reconcile: flagged: {describe(run)}: {why}")

@@ -1,6 +1,6 @@
 // Corrects one run, or says why it can't be corrected.
 import ./block_order { Disorder }
-import ./hole { Run }
+import ./hole { Run, length_of, measured_of, shortfall_of }
 import ./marks { Conflict, all_logged_loss, can_be_true, is_open, logged_loss, stick_tops }
 import ./placement { Placement, is_fair_share }
 import ./rulebook { Advice, Rulebook }
@@ -29,7 +29,7 @@ pub fn correct(run: Run, rulebook: Rulebook, min_gap: MinGap = 0) -> Outcome {
   // If the run isn't overfull, every piece keeps its measured length.
   claim if succeeds
       and result is :corrected(placement)
-      and measured(run) <= placement.span.length() {
+      and measured_of(run) <= placement.span.length() {
     every i, placed in placement.pieces { placed.length() == run.pieces[i].length_mm }
   }
 
@@ -62,7 +62,7 @@ pub fn correct(run: Run, rulebook: Rulebook, min_gap: MinGap = 0) -> Outcome {
   // If it isn't short and logs no loss, it's always corrected, with no lost core and each piece
   // shrunk in proportion.
   claim if run.order is :in_order(span)
-      and measured(run) >= span.length()
+      and measured_of(run) >= span.length()
       and all_logged_loss(run) == 0 {
     succeeds
       and result is :corrected(placement)
@@ -70,7 +70,12 @@ pub fn correct(run: Run, rulebook: Rulebook, min_gap: MinGap = 0) -> Outcome {
       and every i, placed in placement.pieces {
         placed.lost_above == 0
           and placed.length() <= run.pieces[i].length_mm
-          and is_fair_share(placed.length(), run.pieces[i].length_mm, measured(run), span.length())
+          and is_fair_share(
+            placed.length(),
+            run.pieces[i].length_mm,
+            measured_of(run),
+            span.length(),
+          )
       }
   }
 
@@ -108,7 +113,7 @@ pub fn correct(run: Run, rulebook: Rulebook, min_gap: MinGap = 0) -> Outcome {
   claim if succeeds and result is :corrected(placement) {
     every place in 0..=run.pieces.size {
       if 0 < placement.lost_at(place) < min_gap {
-        logged_loss(run, place) > 0 or placement.lost_at(place) == marks.shortfall_of(run)
+        logged_loss(run, place) > 0 or placement.lost_at(place) == shortfall_of(run)
       }
     }
   }
@@ -119,15 +124,13 @@ pub fn correct(run: Run, rulebook: Rulebook, min_gap: MinGap = 0) -> Outcome {
   }
 
   lengths: List<Millimetres> = run.pieces.map(piece => piece.length_mm)
-  shortfall = span.length() - lengths.sum()
-  if marks.conflict(run, max(shortfall, 0)) is some(conflict) {
-    return :uncorrected(:marks_conflict(conflict))
-  }
+  shortfall = run.shortfall_mm()
+  if marks.conflict(run) is some(conflict) { return :uncorrected(:marks_conflict(conflict)) }
 
   // So a run that isn't short has no logged loss anywhere.
-  prove every place in 0..=lengths.size { logged_loss(run, place) <= max(shortfall, 0) }
+  prove every place in 0..=lengths.size { logged_loss(run, place) <= shortfall }
 
-  if shortfall <= 0 { return :corrected(Placement.squeeze(span, lengths)) }
+  if shortfall == 0 { return :corrected(Placement.squeeze(span, lengths)) }
 
   rocks = marks.find_stick_tops(run).map(first => run.pieces[first].rock)
   rest = shortfall - marks.all_logged_loss_mm(run)
@@ -159,29 +162,23 @@ pub fn correct(run: Run, rulebook: Rulebook, min_gap: MinGap = 0) -> Outcome {
 }
 
 pub spec fn is_laid_out(run: Run, placement: Placement) -> Bool {
-  (top, length) = (run.top.depth_mm, run.bottom.depth_mm - run.top.depth_mm)
+  (top, length) = (run.top.depth_mm, length_of(run))
   placement.span.top == top
     and placement.pieces.size == run.pieces.size
     and every i, placed in placement.pieces {
-      if measured(run) < length {
+      if shortfall_of(run) > 0 {
         placed.bottom - placed.top == run.pieces[i].length_mm
       } else {
-        measured(run) > 0
+        measured_of(run) > 0
           and placed.lost_above == 0
-          and placed.bottom - top == marks.measured_above(run, i + 1) * length / measured(run)
+          and placed.bottom - top == marks.measured_above(run, i + 1) * length / measured_of(run)
       }
     }
 }
 
-spec fn measured(run: Run) -> Int { run.pieces.sum(piece => piece.length_mm) }
+spec fn is_short(run: Run) -> Bool { run.order is :in_order(_) and shortfall_of(run) > 0 }
 
-spec fn is_short(run: Run) -> Bool {
-  run.order is :in_order(_) and measured(run) < run.bottom.depth_mm - run.top.depth_mm
-}
-
-spec fn unlogged(run: Run) -> Int {
-  run.bottom.depth_mm - run.top.depth_mm - measured(run) - all_logged_loss(run)
-}
+spec fn unlogged(run: Run) -> Int { shortfall_of(run) - all_logged_loss(run) }
 
 // The loss at each place before any gap is closed up. The last of `gaps` is only a lower limit,
 // since loss that the library leaves unassigned joins it.

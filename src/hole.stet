@@ -59,7 +59,30 @@ pub type Run {
     span.top == @top.depth_mm and span.bottom == @bottom.depth_mm
   }
 
-pub fn Run.measured_mm(self) -> Int { @pieces.sum(piece => piece.length_mm) }
+// The distance from the top block down to the bottom one.
+pub fn Run.length_mm(self) -> Int {
+  claim result == length_of(self)
+
+  @bottom.depth_mm - @top.depth_mm
+}
+
+pub fn Run.measured_mm(self) -> Int {
+  claim result == measured_of(self)
+
+  @pieces.sum(piece => piece.length_mm)
+}
+
+// How much of the run's length its pieces don't fill. It's 0 for a run that's full or overfull.
+pub fn Run.shortfall_mm(self) -> Int {
+  claim result == shortfall_of(self)
+
+  max(@length_mm() - @measured_mm(), 0)
+}
+
+// Claims use these three in place of the methods above, so that one slip can't change both sides.
+pub spec fn length_of(run: Run) -> Int { run.bottom.depth_mm - run.top.depth_mm }
+pub spec fn measured_of(run: Run) -> Int { run.pieces.sum(piece => piece.length_mm) }
+pub spec fn shortfall_of(run: Run) -> Int { max(length_of(run) - measured_of(run), 0) }
 
 // Pieces before the first block or after the last belong to no run.
 pub type Hole {

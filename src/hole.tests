@@ -38,6 +38,12 @@ test "pieces go to the run that they lie in, whatever order they were logged in"
     == [(1, 10_000, "B C"), (2, 13_000, "D E")]
 }
 
+test "a run is short of whatever its pieces don't fill, and never of less than nothing" {
+  (bottom, shortfall) = each((1201, 1), (1200, 0), (1199, 0))
+  expect run_between(1000, bottom, [piece(1, 0, "A"), piece(1, 100, "B")]).shortfall_mm()
+    == shortfall
+}
+
 test "blocks at one position stay in the order of their log" {
   hole = Hole.new([block(1, 0, 0), block(1, 0, 3000), block(1, 500, 4000)], [piece(1, 0, "A")])
   expect hole.runs.map(run => (run.bottom.depth_mm, rocks(run.pieces))) == [(3000, ""), (4000, "A")]

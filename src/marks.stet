@@ -1,6 +1,6 @@
 // Applies the geologist's marks to a run's lost core. A run of n pieces has n + 1 places for loss:
 // place i is above piece i, and place n is at the bottom.
-import ./hole { Piece, Run }
+import ./hole { Piece, Run, shortfall_of }
 import ./units { Millimetres }
 
 // Why a run's marks can't be true.
@@ -17,9 +17,7 @@ pub fn breaks_a_fit(run: Run) -> Bool {
   claim result == (shortfall_of(run) > 0 and not has_open_place(run))
 
   prove every at, piece in run.pieces { is_open(run, at) == (piece.fits != :yes) }
-  run.next_fits
-    and run.pieces.all(piece => piece.fits == :yes)
-    and run.measured_mm() < run.bottom.depth_mm - run.top.depth_mm
+  run.next_fits and run.pieces.all(piece => piece.fits == :yes) and run.shortfall_mm() > 0
 }
 
 pub fn logged_loss_mm(run: Run, place: Int) -> Int {
@@ -35,9 +33,7 @@ pub fn all_logged_loss_mm(run: Run) -> Int {
   run.pieces.sum(piece => (piece.lost_above_mm else 0) + (piece.lost_below_mm else 0))
 }
 
-// `shortfall` is 0 unless the run is short.
-pub fn conflict(run: Run, shortfall: Int) -> Conflict? {
-  proved require shortfall == shortfall_of(run)
+pub fn conflict(run: Run) -> Conflict? {
   claim (result is none) == can_be_true(run)
   claim if result is some(found) { has_conflict(run, found) }
 
@@ -48,7 +44,7 @@ pub fn conflict(run: Run, shortfall: Int) -> Conflict? {
     }
   }
 
-  logged = all_logged_loss_mm(run)
+  (logged, shortfall) = (all_logged_loss_mm(run), run.shortfall_mm())
   if logged > shortfall { :too_much(logged, shortfall) } else { none }
 }
 
@@ -177,10 +173,6 @@ pub spec fn logged_loss(run: Run, place: Int) -> Int {
 
 pub spec fn all_logged_loss(run: Run) -> Int {
   range_list(0, run.pieces.size + 1).sum(place => logged_loss(run, place))
-}
-
-pub spec fn shortfall_of(run: Run) -> Int {
-  max(run.bottom.depth_mm - run.top.depth_mm - run.pieces.sum(piece => piece.length_mm), 0)
 }
 
 pub spec fn can_be_true(run: Run) -> Bool {

@@ -1,6 +1,6 @@
 // Proves that it doesn't matter whether a piece is logged whole, or as two that fit.
 import ./correction { is_laid_out }
-import ./hole { Run }
+import ./hole { Run, measured_of }
 import ./marks {
   all_logged_loss, can_be_true, has_open_place, is_inside_stick, is_open, logged_loss, loss_due,
   losses_due, measured_above, moved_to, moves, stick_tops,
@@ -36,7 +36,7 @@ pub spec fn shifted(place: Int, at: Int) -> Int {
 // The run is refused or flagged just as before, and the library is asked the same question.
 pub proof fn splitting_keeps_the_question(whole: Run, split: Run, at: Int) {
   require is_split(whole, split, at)
-  claim split.pieces.sum(piece => piece.length_mm) == whole.pieces.sum(piece => piece.length_mm)
+  claim measured_of(split) == measured_of(whole)
   claim all_logged_loss(split) == all_logged_loss(whole)
   claim can_be_true(split) == can_be_true(whole)
   claim has_open_place(split) == has_open_place(whole)
