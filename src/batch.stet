@@ -3,9 +3,9 @@ import io
 import system
 import ./correction { Outcome, Problem }
 import ./depth_table { Encoder, Row, are_run_rows, are_stray_rows }
-import ./hole { Hole, Piece, Run, shortfall_of }
+import ./flags { Flag, Limits, flag_due, is_over, is_under }
+import ./hole { Hole, Piece, Run }
 import ./marks
-import ./recovery { Flag, Limits, is_over, is_under }
 import ./rulebook { Rulebook }
 import ./small_gaps { MinGap }
 
@@ -165,7 +165,7 @@ fn reconcile_run(
   }
 
   outcome = correction.correct(run, rulebook, min_gap)
-  flag = if outcome is :corrected(_) { flag_of(run, limits) } else { none }
+  flag = flags.flag_of(run, outcome, limits)
   rows = depth_table.run_rows(run, outcome, flag)
   match outcome {
     :corrected(_) => totals.count_corrected(rows)
@@ -181,25 +181,6 @@ fn reconcile_run(
   }
 
   rows
-}
-
-fn flag_of(run: Run, limits: Limits) -> Flag? {
-  proved require run.order is :in_order(_)
-  claim result == corrected_flag_due(run, limits)
-
-  limits.flag(run) else if marks.breaks_a_fit(run) { :broken_fit } else { none }
-}
-
-// A run is flagged just if it's corrected, and its recovery is outside the limits or else it's
-// short with no open place.
-spec fn flag_due(run: Run, outcome: Outcome, limits: Limits) -> Flag? {
-  if outcome is :corrected(_) { corrected_flag_due(run, limits) } else { none }
-}
-
-spec fn corrected_flag_due(run: Run, limits: Limits) -> Flag? {
-  if is_under(run, limits.min) { return :low_recovery }
-  if is_over(run, limits.max) { return :high_recovery }
-  if shortfall_of(run) > 0 and not marks.has_open_place(run) { :broken_fit } else { none }
 }
 
 // Whether these are the right rows for this part of the table, counting from 0.

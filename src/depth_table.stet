@@ -1,10 +1,10 @@
 // The table that the command writes, with a row for each piece and each stretch of lost core.
 import csv
 import ./correction { Outcome, Problem }
+import ./flags { Flag }
 import ./hole { Piece, Run }
 import ./marks
 import ./placement { Placed, Placement, Span }
-import ./recovery { Flag }
 
 pub type Kind = piece | lost | uncorrected
 

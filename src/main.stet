@@ -8,10 +8,10 @@ import grants
 import io
 import system
 import ./batch { Totals }
+import ./flags { Limits, MaxPercent, MinPercent }
 import ./hole { Hole }
 import ./logs
 import ./overlaps
-import ./recovery { Limits, MaxPercent, MinPercent }
 import ./rulebook { Rulebook, RulesChanged }
 import ./small_gaps { MinGap }
 

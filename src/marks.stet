@@ -12,14 +12,6 @@ fn is_closed(run: Run, place: Int) -> Bool {
   if place < run.pieces.size { run.pieces[place].fits == :yes } else { run.next_fits }
 }
 
-// Whether the run is short and has no open place, so that its loss has to go where the core fits.
-pub fn breaks_a_fit(run: Run) -> Bool {
-  claim result == (shortfall_of(run) > 0 and not has_open_place(run))
-
-  prove every at, piece in run.pieces { is_open(run, at) == (piece.fits != :yes) }
-  run.next_fits and run.pieces.all(piece => piece.fits == :yes) and run.shortfall_mm() > 0
-}
-
 pub fn logged_loss_mm(run: Run, place: Int) -> Int {
   claim result == logged_loss(run, place)
 

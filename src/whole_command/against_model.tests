@@ -1,10 +1,10 @@
 // Compares the command with the plain model in src/model.tests, on made-up holes.
 import random
 import sim
+import ../flags { MaxPercent, MinPercent }
 import ../lost_core { LostCore }
 import ../main { all_marks, header, reconcile }
 import ../model { Boxes }
-import ../recovery { MaxPercent, MinPercent }
 import ../test_support/fake_libraries { PanicsOnOddCodes }
 import ../test_support/made_up_holes {
   mark_at_random, random_boxes, random_marked_boxes, random_min_gap, shuffled_logs,
