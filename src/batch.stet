@@ -1,11 +1,11 @@
 // Works through a whole hole, a run at a time, and reports whatever it flags or leaves uncorrected.
 import io
-import system
-import ./correction { Outcome, Problem }
+import ./correction
 import ./depth_table { Encoder, Row, are_run_rows, are_stray_rows }
-import ./flags { Flag, Limits, flag_due, is_over, is_under }
-import ./hole { Hole, Piece, Run }
+import ./flags { Limits, flag_due, is_over, is_under }
+import ./hole { Hole, Run }
 import ./marks
+import ./reports { report_flag, report_run, report_strays }
 import ./rulebook { Rulebook }
 import ./small_gaps { MinGap }
 
@@ -21,14 +21,6 @@ pub data Totals {
 
 pub fn Totals.is_clean(self) -> Bool {
   @flagged_runs == 0 and @uncorrected_runs == 0 and @stray_pieces == 0
-}
-
-pub fn Totals.summary(self) -> LogLine {
-  runs = @corrected_runs + @uncorrected_runs
-  amounts: LogLine = "{@lost_mm} mm of lost core and {@expansion_mm} mm of expansion"
-  corrected: LogLine = "corrected {@corrected_runs} of {runs} runs, with {amounts}"
-  if @flagged_runs == 0 { return corrected }
-  "{corrected}, and flagged {system.unquoted_line(@flagged_runs.with_noun("run", "runs"))}"
 }
 
 // Passes the depth table to `add`, a run at a time.
@@ -246,63 +238,4 @@ fn Totals.count_corrected(edit self, rows: [Row]) {
     if row.kind == :lost and row.length_mm is some(lost) { @lost_mm += lost }
     if row.expansion_mm is some(expansion) { @expansion_mm += expansion }
   }
-}
-
-fn report_strays(pieces: [Piece], place: LogLine) {
-  claim Log.line.calls.size == if pieces.is_empty() { 0 } else { 1 }
-
-  first = pieces.first() else return
-  count = system.unquoted_line(pieces.size.with_noun("piece", "pieces"))
-  Log.line(
-    "reconcile: not corrected: {count} {place}, from box {first.box} at {first.position_mm} mm"
-  )
-}
-
-fn report_run(run: Run, problem: Problem) {
-  claim Log.line.calls.size == 1
-
-  Log.line("reconcile: not corrected: {describe(run)}: {explain(run, problem)}")
-}
-
-fn report_flag(run: Run, flag: Flag, limits: Limits) {
-  claim Log.line.calls.size == 1
-
-  measured = run.measured_mm()
-  why: LogLine = match flag {
-    :low_recovery => "its pieces measure {measured} mm, so recovery is under {limits.min}%"
-    :high_recovery => "its pieces measure {measured} mm, so recovery is over {limits.max}%"
-    :broken_fit =>
-      "it has no open place, so {run.shortfall_mm()} mm of lost core breaks the fit at its bottom"
-  }
-
-  Log.line("reconcile: flagged: {describe(run)}: {why}")
-}
-
-fn describe(run: Run) -> LogLine {
-  "run {run.number} (box {run.top.box}, {run.top.depth_mm} to {run.bottom.depth_mm} mm)"
-}
-
-fn explain(run: Run, problem: Problem) -> LogLine {
-  match problem {
-    :out_of_order(:doubtful(depth)) =>
-      "blocks out of order: there's core between two blocks at {depth} mm"
-    :out_of_order(:not_deeper) => "blocks out of order: the bottom one is no deeper than the top"
-    :out_of_order(:crosses(depth)) => "blocks out of order: it would cross the one at {depth} mm"
-    :out_of_order(:repeated) => "blocks out of order: another run has the same depths"
-    :out_of_order(:shallower_than(number)) =>
-      "blocks out of order: run {number} is earlier in the boxes, but deeper"
-    :out_of_order(:deeper_than(number)) =>
-      "blocks out of order: run {number} is later in the boxes, but shallower"
-    :marks_conflict(:at_closed_place(piece)) =>
-      "marks conflict: the piece in box {piece.box} at {piece.position_mm} mm logs loss at a fit"
-    :marks_conflict(:too_much(logged, shortfall)) =>
-      "marks conflict: {logged} mm of loss is logged, but the shortfall is {shortfall} mm"
-    :no_rule(rock) => "there's no rule for the rock code {quoted_line(rock)}"
-    :library_failed => "the rules library failed on the rock codes {rock_codes(run)}"
-  }
-}
-
-fn rock_codes(run: Run) -> LogLine {
-  codes = Set.of(run.pieces.map(piece => piece.rock)).keys()
-  system.unquoted_line(codes.map(code => "\"{code}\"").join(", "))
 }

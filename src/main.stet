@@ -12,6 +12,7 @@ import ./flags { Limits, MaxPercent, MinPercent }
 import ./hole { Hole }
 import ./logs
 import ./overlaps
+import ./reports
 import ./rulebook { Rulebook, RulesChanged }
 import ./small_gaps { MinGap }
 
@@ -142,5 +143,5 @@ fn main() -> u8 {
     }
   }
 
-  io.report(if totals.is_clean() { 0 } else { 1 }, "reconcile: {totals.summary()}")
+  io.report(if totals.is_clean() { 0 } else { 1 }, "reconcile: {reports.summary(totals)}")
 }
