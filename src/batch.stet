@@ -8,20 +8,7 @@ import ./marks
 import ./reports { report_flag, report_run, report_strays }
 import ./rulebook { Rulebook }
 import ./small_gaps { MinGap }
-
-// Lost core and expansion are counted only in the runs that were corrected.
-pub data Totals {
-  corrected_runs: Int = 0,
-  flagged_runs: Int = 0,  // These are among the corrected ones.
-  uncorrected_runs: Int = 0,
-  stray_pieces: Int = 0,
-  lost_mm: Int = 0,
-  expansion_mm: Int = 0,
-}
-
-pub fn Totals.is_clean(self) -> Bool {
-  @flagged_runs == 0 and @uncorrected_runs == 0 and @stray_pieces == 0
-}
+import ./totals { Totals, expansion_in, lost_in }
 
 // Passes the depth table to `add`, a run at a time.
 pub fn reconcile(
@@ -75,7 +62,7 @@ pub fn reconcile(
   }
 
   // Their lost core and expansion are those of the table.
-  claim if succeeds { result.has_sums_so_far() }
+  claim if succeeds { has_sums_so_far(result) }
 
   var totals = Totals { stray_pieces: hole.before_blocks.size + hole.after_blocks.size }
   var encoder = Encoder.new()
@@ -85,7 +72,7 @@ pub fn reconcile(
 
   for at, run in hole.runs {
     invariant write.calls.size == at + 1
-    invariant totals.has_sums_so_far()
+    invariant has_sums_so_far(totals)
     invariant every write(_, earlier, _) returned _ { are_above_runs(earlier, hole, at) }
 
     write(edit encoder, reconcile_run(run, rulebook, limits, min_gap, edit totals), add)
@@ -160,16 +147,14 @@ fn reconcile_run(
   flag = flags.flag_of(run, outcome, limits)
   rows = depth_table.run_rows(run, outcome, flag)
   match outcome {
-    :corrected(_) => totals.count_corrected(rows)
+    :corrected(_) => {
+      totals.count_corrected(rows, is_flagged: flag is not none)
+      if flag is some(found) { report_flag(run, found, limits) }
+    }
     :uncorrected(problem) => {
-      totals.uncorrected_runs += 1
+      totals.count_uncorrected()
       report_run(run, problem)
     }
-  }
-
-  if flag is some(found) {
-    totals.flagged_runs += 1
-    report_flag(run, found, limits)
   }
 
   rows
@@ -213,29 +198,12 @@ spec fn is_no_deeper(first: Int?, second: Int?) -> Bool {
 }
 
 // Whether these totals have the lost core and expansion of all the runs' rows so far.
-spec fn Totals.has_sums_so_far(self) -> Bool {
-  @lost_mm == reconcile_run.calls.sum(call => lost_in(call.result else []))
-    and @expansion_mm == reconcile_run.calls.sum(call => expansion_in(call.result else []))
+spec fn has_sums_so_far(totals: Totals) -> Bool {
+  totals.lost_mm == reconcile_run.calls.sum(call => lost_in(call.result else []))
+    and totals.expansion_mm == reconcile_run.calls.sum(call => expansion_in(call.result else []))
 }
-
-spec fn lost_in(rows: [Row]) -> Int {
-  rows.sum(row => if row.kind == :lost { row.length_mm else 0 } else { 0 })
-}
-
-spec fn expansion_in(rows: [Row]) -> Int { rows.sum(row => row.expansion_mm else 0) }
 
 // All rows go through here, since a claim can't name the calls of `add`.
 fn write(edit encoder: Encoder, rows: [Row], add: fn([u8]) fails io.Error) {
   add(encoder.encode(rows))
-}
-
-fn Totals.count_corrected(edit self, rows: [Row]) {
-  claim @lost_mm == old @lost_mm + lost_in(rows)
-  claim @expansion_mm == old @expansion_mm + expansion_in(rows)
-
-  @corrected_runs += 1
-  for row in rows {
-    if row.kind == :lost and row.length_mm is some(lost) { @lost_mm += lost }
-    if row.expansion_mm is some(expansion) { @expansion_mm += expansion }
-  }
 }

@@ -7,7 +7,7 @@ import cli
 import grants
 import io
 import system
-import ./batch { Totals }
+import ./batch
 import ./flags { Limits, MaxPercent, MinPercent }
 import ./hole { Hole }
 import ./logs
@@ -15,6 +15,7 @@ import ./overlaps
 import ./reports
 import ./rulebook { Rulebook, RulesChanged }
 import ./small_gaps { MinGap }
+import ./totals { Totals }
 
 // Corrects the depths of a hole's core pieces, so that each run fits between its depth blocks.
 data Options {

@@ -1,9 +1,9 @@
 // Words what the batch has to say about a hole, which goes to standard error.
 import system
-import ./batch { Totals }
 import ./correction { Problem }
 import ./flags { Flag, Limits }
 import ./hole { Piece, Run }
+import ./totals { Totals }
 
 pub fn report_strays(pieces: [Piece], place: LogLine) {
   claim Log.line.calls.size == if pieces.is_empty() { 0 } else { 1 }
