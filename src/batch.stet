@@ -147,14 +147,16 @@ fn reconcile_run(
   flag = flags.flag_of(run, outcome, limits)
   rows = depth_table.run_rows(run, outcome, flag)
   match outcome {
-    :corrected(_) => {
-      totals.count_corrected(rows, is_flagged: flag is not none)
-      if flag is some(found) { report_flag(run, found, limits) }
-    }
+    :corrected(_) => totals.count_corrected(rows)
     :uncorrected(problem) => {
       totals.count_uncorrected()
       report_run(run, problem)
     }
+  }
+
+  if flag is some(found) {
+    totals.count_flagged()
+    report_flag(run, found, limits)
   }
 
   rows

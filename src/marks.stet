@@ -18,6 +18,14 @@ pub fn logged_loss_mm(run: Run, place: Int) -> Int {
   (run.pieces.get(place - 1)?.lost_below_mm else 0) + (run.pieces.get(place)?.lost_above_mm else 0)
 }
 
+// Returns the logged loss at each place.
+pub fn find_logged_losses(run: Run) -> List<Millimetres> {
+  claim result.size == run.pieces.size + 1 and result.sum() == all_logged_loss(run)
+  claim every place, lost in result { lost == logged_loss(run, place) }
+
+  List.filled_by(run.pieces.size + 1, place => logged_loss_mm(run, place))
+}
+
 pub fn all_logged_loss_mm(run: Run) -> Int {
   claim result == all_logged_loss(run)
 
@@ -68,8 +76,7 @@ pub fn losses(run: Run, gaps: [Millimetres], rest: Millimetres) -> List<Millimet
   }
 
   destination = destinations(run)
-  var lost: List<Millimetres> =
-    List.filled_by(destination.size, place => logged_loss_mm(run, place))
+  var lost = find_logged_losses(run)
   for stick, place in find_stick_tops(run) {
     invariant lost.size == destination.size
     invariant lost.sum() == all_logged_loss(run) + gaps[..stick].sum()

@@ -16,18 +16,19 @@ pub fn Totals.is_clean(self) -> Bool {
 }
 
 // Counts a run that was corrected, and has these rows.
-pub fn Totals.count_corrected(edit self, rows: [Row], is_flagged: Bool) {
+pub fn Totals.count_corrected(edit self, rows: [Row]) {
+  claim @corrected_runs == old @corrected_runs + 1 and @flagged_runs == old @flagged_runs
   claim @lost_mm == old @lost_mm + lost_in(rows)
   claim @expansion_mm == old @expansion_mm + expansion_in(rows)
 
   @corrected_runs += 1
-  if is_flagged { @flagged_runs += 1 }
   for row in rows {
     if row.kind == :lost and row.length_mm is some(lost) { @lost_mm += lost }
     if row.expansion_mm is some(expansion) { @expansion_mm += expansion }
   }
 }
 
+pub fn Totals.count_flagged(edit self) { @flagged_runs += 1 }
 pub fn Totals.count_uncorrected(edit self) { @uncorrected_runs += 1 }
 
 pub spec fn lost_in(rows: [Row]) -> Int {
