@@ -1,8 +1,7 @@
 #!/bin/sh
 # Crashes the real rules library, which only the built program can survive.
 set -eu
-
-fail() { echo "$1: $(cat err)"; exit 1; }
+. "$(dirname "$0")/helpers.sh"
 
 printf 'COAL around 6\n* below 1\n' > rules
 printf 'box,position_mm,depth_mm\n' > blocks
@@ -42,9 +41,7 @@ reconcile: corrected 3 of 7 runs, with 400 mm of lost core and 0 mm of expansion
 END
 
 # Each crash costs one run, be it the first, the last or one straight after another.
-code=0
-"$PROGRAM" --rules rules --blocks blocks --pieces pieces > out 2> err || code=$?
-[ "$code" = 1 ] || fail "expected exit code 1, but got $code"
+expect_exit 1 --rules rules --blocks blocks --pieces pieces
 diff expected out
 grep '^reconcile:' err | diff expected_report -
 
@@ -56,10 +53,8 @@ expect_stop_after() {
   rm -f pipe
   mkfifo pipe
   timeout 60 sh -c "{ $1; cat pieces; } > pipe" &
-  code=0
-  "$PROGRAM" --rules rules --blocks blocks --pieces pipe --out table 2> err || code=$?
+  expect_exit 2 --rules rules --blocks blocks --pieces pipe --out table
   wait
-  [ "$code" = 2 ] || fail "$1: expected exit code 2, but got $code"
   grep -q 'rules changed during the batch' err || fail "$1: it didn't say why it stopped"
   [ "$(cat table)" = 'the last table' ] || fail "$1: the old table was replaced"
 }
@@ -76,9 +71,8 @@ expect_stop_after 'printf "COAL around 1\n* below 6\n" > rules'
 mkfifo piped_rules
 timeout 60 sh -c 'cat rules > piped_rules' &
 writer=$!
-code=0
-timeout 30 "$PROGRAM" --rules piped_rules --blocks blocks --pieces pieces > out 2> err || code=$?
+expect_exit 2 --rules piped_rules --blocks blocks --pieces pieces
 kill "$writer" 2> /dev/null || true
 wait
-[ "$code" = 2 ] && [ ! -s out ] || fail "piped rules: expected exit code 2, but got $code"
-grep -q 'piped_rules: the rules must be in an ordinary file' err || fail "it didn't say why"
+expect_no_output
+expect_text err 'piped_rules: the rules must be in an ordinary file'

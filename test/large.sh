@@ -2,6 +2,7 @@
 # Reconciles a hole far larger than any that has been drilled: 60 km, in 20,000 runs of 25 pieces.
 # The library crashes on every hundredth run.
 set -eu
+. "$(dirname "$0")/helpers.sh"
 
 printf 'COAL around 6\nCLAY above 3\nSH below 2 15\nGR below 0\n* below 1\n' > rules
 awk 'BEGIN {
@@ -15,10 +16,8 @@ awk 'BEGIN {
   }
 }'
 
-code=0
-"$PROGRAM" --rules rules --blocks blocks --pieces pieces --out table 2> err || code=$?
-[ "$code" = 1 ] || { echo "expected exit code 1, but got $code"; tail err; exit 1; }
-grep -q 'corrected 19800 of 20000 runs' err
+expect_exit 1 --rules rules --blocks blocks --pieces pieces --out table
+expect_text err 'corrected 19800 of 20000 runs'
 
 # Every piece is there, in order.
 awk -F, 'NR > 1 && $2 != "lost" { print $3 "," $4 "," $6 "," $5 }' table > printed
@@ -60,28 +59,19 @@ tail -n 1 err | diff summary -
 
 # The crashes changed no other run: each has the rows that it gets in a batch with no crash.
 sed 's/SST?/SST/' pieces > mended
-code=0
-"$PROGRAM" --rules rules --blocks blocks --pieces mended --out calm_table 2> calm_err || code=$?
-[ "$code" = 1 ] || { echo "expected exit code 1 for its flags, but got $code"; exit 1; }
-grep -q 'corrected 20000 of 20000 runs' calm_err
+expect_exit 1 --rules rules --blocks blocks --pieces mended --out calm_table  # Some runs are flagged.
+expect_text err 'corrected 20000 of 20000 runs'
 awk -F, 'NR > 1 && $1 % 100 != 0' calm_table > calm_rows
 awk -F, 'NR > 1 && $1 % 100 != 0' table | cmp calm_rows -
-
-# Expects this exit code of the hole with these two logs.
-expect_exit() {
-  code=0
-  "$PROGRAM" --rules rules --blocks "$2" --pieces "$3" --out table 2> err || code=$?
-  [ "$code" = "$1" ] || { echo "$2, $3: expected exit code $1, but got $code"; tail err; exit 1; }
-}
 
 # If the last run is at the surface, it conflicts with all but run 1, which crosses its blocks, and
 # run 19,999, which goes backward.
 awk -F, -v OFS=, '$1 == 20000 { $3 = 1 } $1 == 20001 { $3 = 2 } { print }' blocks > slipped
-expect_exit 1 slipped mended
+expect_exit 1 --rules rules --blocks slipped --pieces mended --out table
 [ "$(grep -c 'run 20000 is later in the boxes, but shallower$' err)" = 19997 ]
 [ "$(grep -c ',,,,,blocks_out_of_order$' table)" = 500000 ]
 
 # A bad byte is found even at the very end.
 { cat mended; printf '20000,9000,10,30\260\n'; } > latin
-expect_exit 2 blocks latin
-grep -q "latin: it isn't UTF-8 text on line 500002," err
+expect_exit 2 --rules rules --blocks blocks --pieces latin --out table
+expect_text err "latin: it isn't UTF-8 text on line 500002,"

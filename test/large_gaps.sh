@@ -1,6 +1,7 @@
 #!/bin/sh
 # Closes up the gaps in one run of 500,000 pieces. Each is 10 mm long, with 2 mm lost below it.
 set -eu
+. "$(dirname "$0")/helpers.sh"
 
 printf '* below 1\n' > rules
 printf 'box,position_mm,depth_mm\n1,0,0\n2,0,6000000\n' > blocks
@@ -11,7 +12,7 @@ awk 'BEGIN {
 
 # With this minimum, expects a gap after every so many pieces. The last gap takes what's left over.
 expect_gaps() {
-  "$PROGRAM" --rules rules --blocks blocks --pieces pieces --min-gap "$1" --out table
+  expect_exit 0 --rules rules --blocks blocks --pieces pieces --min-gap "$1" --out table
   awk -v group="$2" 'BEGIN {
     for (above = group; above <= 500000; above += group) {
       top = 12 * above - 2 * group
@@ -27,4 +28,5 @@ expect_gaps 2 1
 expect_gaps 5 3
 expect_gaps 10000 5000
 
-"$PROGRAM" --help | grep -q -- '--min-gap MM'
+expect_exit 0 --help
+expect_text out '--min-gap MM'

@@ -1,6 +1,7 @@
 #!/bin/sh
 # Looks for overlaps and ditto marks in a log of 500,000 pieces, each with a true note of two lines.
 set -eu
+. "$(dirname "$0")/helpers.sh"
 
 printf '* below 1\n' > rules
 printf 'box,position_mm,depth_mm\n1,0,0\n1,5000000,10000000\n' > blocks
@@ -11,7 +12,7 @@ awk 'BEGIN {
   for (i = 499999; i >= 0; i--) print "1," i * 10 "," 20 + i % 2 ",SST,\"dips\n30, 45\""
 }' > pieces
 
-"$PROGRAM" --rules rules --blocks blocks --pieces pieces --out table 2> err
+expect_exit 0 --rules rules --blocks blocks --pieces pieces --out table
 [ "$(grep -c ',piece,' table)" = 500000 ]
 awk 'BEGIN {
   for (at = 10; at < 5000000; at += 20) {
@@ -22,7 +23,6 @@ awk 'BEGIN {
 
 # Ditto marks are found even at the very end.
 printf '2,0,10,SST,"\n2,10,10,SST,"\n' >> pieces
-code=0
-"$PROGRAM" --rules rules --blocks blocks --pieces pieces > out 2> err || code=$?
-[ "$code" = 2 ] && [ ! -s out ] || { echo "expected exit code 2, but got $code"; exit 1; }
+expect_exit 2 --rules rules --blocks blocks --pieces pieces
+expect_no_output
 grep -q 'pieces: a quote mark may be hiding rows, in the row that begins on line 1000002$' err

@@ -2,6 +2,7 @@
 # Reconciles one run of 500,000 pieces that nearly all fit, so that the nearest open place is far
 # from most of them. The run is 1,000,000 mm short.
 set -eu
+. "$(dirname "$0")/helpers.sh"
 
 printf '* below 1\n' > rules
 printf 'box,position_mm,depth_mm\n1,0,0\n2,0,6000000\n' > blocks
@@ -17,9 +18,7 @@ log_pieces() {
 
 # Expects this exit code, and just these rows of lost core.
 expect_lost() {
-  code=0
-  "$PROGRAM" --rules rules --blocks blocks --pieces pieces --out table 2> err || code=$?
-  [ "$code" = "$1" ] || { echo "expected exit code $1, but got $code"; tail err; exit 1; }
+  expect_exit "$1" --rules rules --blocks blocks --pieces pieces --out table
   shift
   printf '%s\n' "$@" > expected
   grep ',lost,' table | diff expected -

@@ -1,6 +1,7 @@
 #!/bin/sh
 # A rules file means what an editor shows, however its lines end and wherever its comments are.
 set -eu
+. "$(dirname "$0")/helpers.sh"
 
 printf 'box,position_mm,depth_mm\n1,0,0\n2,0,2500\n' > blocks
 printf 'box,position_mm,length_mm,rock\n1,0,600,SST\n1,600,600,COAL\n1,1200,600,SH\n' > pieces
@@ -16,8 +17,8 @@ run,kind,box,position_mm,rock,measured_mm,top_mm,bottom_mm,length_mm,expansion_m
 1,lost,,,,,2250,2500,250,,
 END
 
-reconcile() { "$PROGRAM" --rules rules --blocks blocks --pieces pieces > out 2> err; }
-fail() { echo "$1, with these rules:"; od -c rules; cat out err; exit 1; }
+# If a check fails, this shows the rules that it failed on.
+trap '[ $? = 0 ] || od -c rules' EXIT
 
 # Writes three lines, each with $between after it, and then the last rule with $end after it.
 write_rules() { printf "# The site.$between* below 1${between}COAL around 2$between$1$end" > rules; }
@@ -30,11 +31,13 @@ for ending in '\n' '\r\n' '\r'; do
         between=$comment$ending$more
 
         write_rules 'SH above 4 150'
-        reconcile && cmp -s expected out || fail 'the table is wrong'
+        expect_exit 0 --rules rules --blocks blocks --pieces pieces
+        diff expected out
 
         if [ -z "$more" ]; then line=4; else line=7; fi
         write_rules 'SH beside 4 150'
-        ! reconcile && grep -q "line $line: the place" err || fail "expected a fault on line $line"
+        expect_exit 2 --rules rules --blocks blocks --pieces pieces
+        expect_text err "line $line: the place"
       done
     done
   done

@@ -1,24 +1,34 @@
 #!/bin/sh
 # Whatever its path, a sound rules file is either used, or refused for that path and nothing else.
 set -eu
+. "$(dirname "$0")/helpers.sh"
 
 printf 'box,position_mm,depth_mm\n1,0,0\n2,0,1000\n' > blocks
 printf 'box,position_mm,length_mm,rock\n1,0,800,SST\n' > pieces
+cat > expected <<'END'
+run,kind,box,position_mm,rock,measured_mm,top_mm,bottom_mm,length_mm,expansion_mm,problem
+1,lost,,,,,0,200,200,,
+1,piece,1,0,SST,800,200,1000,800,0,
+END
+
+expect_used() {
+  expect_exit 0 --rules "$1" --blocks blocks --pieces pieces
+  diff expected out
+}
+
+# The message says that the path has to be UTF-8, unless other words are given.
+expect_refused() {
+  expect_exit 2 --rules "$1" --blocks blocks --pieces pieces
+  expect_no_output
+  expect_text err "${2:-path has to be UTF-8}"
+}
 
 # Puts the rules in a folder whose name has these bytes, and expects them to be used or refused.
 expect_rules() {
   folder=$(printf "a$2z")
   mkdir -p "$folder"
   echo '* above 1' > "$folder/rules"
-  code=0
-  "$PROGRAM" --rules "$folder/rules" --blocks blocks --pieces pieces > out 2> err || code=$?
-  case $1 in
-    used) [ "$code" = 0 ] && grep -q '^1,lost,,,,,0,200,' out && return ;;
-    refused) [ "$code" = 2 ] && [ ! -s out ] && grep -q 'path has to be UTF-8' err && return ;;
-  esac
-
-  printf '%s: expected the rules to be %s, but got %s: %s\n' "$2" "$1" "$code" "$(cat err)"
-  exit 1
+  "expect_$1" "$folder/rules"
 }
 
 for byte in $(seq 1 255); do

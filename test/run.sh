@@ -1,23 +1,7 @@
 #!/bin/sh
-# Tests the output and exit codes of the built program, $PROGRAM. It runs in an empty folder.
+# Tests the output and exit codes of the built program.
 set -eu
-
-# Runs the program with these rules, saves what it prints in out and err, and checks its exit code.
-expect_exit() {
-  expected_code=$1
-  rules=$2
-  shift 2
-  code=0
-  "$PROGRAM" --rules "$rules" --blocks blocks --pieces pieces "$@" > out 2> err || code=$?
-  if [ "$code" != "$expected_code" ]; then
-    echo "expected exit code $expected_code, but got $code: $(cat err)"
-    exit 1
-  fi
-}
-
-expect_text() {
-  grep -qF -- "$2" "$1" || { echo "expected '$2' in $1, but got: $(cat "$1")"; exit 1; }
-}
+. "$(dirname "$0")/helpers.sh"
 
 printf 'COAL around 6\n' > rules
 printf 'box,position_mm,depth_mm\n1,0,5000\n1,900,6000\n' > blocks
@@ -29,61 +13,61 @@ run,kind,box,position_mm,rock,measured_mm,top_mm,bottom_mm,length_mm,expansion_m
 1,lost,,,,,5900,6000,100,,
 END
 
-expect_exit 0 rules
+expect_exit 0 --rules rules --blocks blocks --pieces pieces
 diff expected out
 
-expect_exit 0 rules --out table
+expect_exit 0 --rules rules --blocks blocks --pieces pieces --out table
 diff expected table
 
 printf 'SST below 1\n' > other
-expect_exit 1 other
+expect_exit 1 --rules other --blocks blocks --pieces pieces
 expect_text out '1,uncorrected,1,0,COAL,800,,,,,no_rule'
 expect_text err 'run 1 (box 1, 5000 to 6000 mm): there'\''s no rule for the rock code "COAL"'
 
 # A rules file from an editor on Windows.
 printf '\357\273\277# The site.\r\nCOAL around 6\r\n' > windows
-expect_exit 0 windows
+expect_exit 0 --rules windows --blocks blocks --pieces pieces
 diff expected out
 
 # One whose lines end in CR alone, as on an old Mac.
 printf '* below 1 # any other\rCOAL around 6\r' > mac
-expect_exit 0 mac
+expect_exit 0 --rules mac --blocks blocks --pieces pieces
 diff expected out
 
 # A rules file that takes the library more than one read.
 awk 'BEGIN { for (i = 0; i < 5000; i++) print "R" i, "above 1"; print "COAL around 6" }' > many
-expect_exit 0 many
+expect_exit 0 --rules many --blocks blocks --pieces pieces
 diff expected out
 
 ln -s rules link
-expect_exit 0 link
+expect_exit 0 --rules link --blocks blocks --pieces pieces
 diff expected out
 
 # A folder named café in Latin-1. A link is a way round its name.
 latin=$(printf 'caf\351')
 mkdir "$latin"
 cp rules "$latin"
-expect_exit 2 "$latin/rules"
+expect_exit 2 --rules "$latin/rules" --blocks blocks --pieces pieces
 expect_text err 'path has to be UTF-8'
 ln -s "$latin" cafe
-expect_exit 0 cafe/rules
+expect_exit 0 --rules cafe/rules --blocks blocks --pieces pieces
 diff expected out
 
-cat rules | expect_exit 2 /dev/stdin
+cat rules | expect_exit 2 --rules /dev/stdin --blocks blocks --pieces pieces
 expect_text err 'the rules must be in an ordinary file'
 
-expect_exit 2 /dev/stdin < rules
+expect_exit 2 --rules /dev/stdin --blocks blocks --pieces pieces < rules
 expect_text err '/dev'
 
-expect_exit 2 missing
+expect_exit 2 --rules missing --blocks blocks --pieces pieces
 expect_text err 'missing: No such file or directory'
 
 printf 'COAL around 6\n\000SST below 1\n' > binary
-expect_exit 2 binary
+expect_exit 2 --rules binary --blocks blocks --pieces pieces
 expect_text err "binary: it isn't a text file"
 
-expect_exit 2 rules --out ./rules
+expect_exit 2 --rules rules --blocks blocks --pieces pieces --out ./rules
 expect_text rules 'COAL around 6'
 
-expect_exit 2 rules --out missing/table
+expect_exit 2 --rules rules --blocks blocks --pieces pieces --out missing/table
 expect_text err 'no such file or folder'
