@@ -66,13 +66,3 @@ expect_stop_after 'rm rules'
 
 # A change that keeps the file's size and its bytes, and only swaps two of them.
 expect_stop_after 'printf "COAL around 1\n* below 6\n" > rules'
-
-# Rules that come through a pipe couldn't be loaded again, so they're refused at the start.
-mkfifo piped_rules
-timeout 60 sh -c 'cat rules > piped_rules' &
-writer=$!
-expect_exit 2 --rules piped_rules --blocks blocks --pieces pieces
-kill "$writer" 2> /dev/null || true
-wait
-expect_no_output
-expect_text err 'piped_rules: the rules must be in an ordinary file'

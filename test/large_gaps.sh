@@ -27,6 +27,3 @@ expect_gaps() {
 expect_gaps 2 1
 expect_gaps 5 3
 expect_gaps 10000 5000
-
-expect_exit 0 --help
-expect_text out '--min-gap MM'

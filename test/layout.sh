@@ -42,3 +42,14 @@ for ending in '\n' '\r\n' '\r'; do
     done
   done
 done
+
+# An editor on Windows begins the file with a byte-order mark. A comment or a rule may come first.
+for start in '' '\357\273\277'; do
+  for ending in '\n' '\r\n' '\r'; do
+    for first in "# The site.$ending* below 1" '* below 1 # any other'; do
+      printf "$start$first${ending}COAL around 2${ending}SH above 4 150$ending" > rules
+      expect_exit 0 --rules rules --blocks blocks --pieces pieces
+      diff expected out
+    done
+  done
+done

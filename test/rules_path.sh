@@ -45,3 +45,28 @@ done
 for bytes in '\342\202' '\300\257' '\355\240\200' '\364\217\273\251'; do
   expect_rules refused "$bytes"
 done
+
+echo '* above 1' > rules
+ln -s rules link
+expect_used link
+
+# A folder named café in Latin-1. A link is a way round its name.
+latin=$(printf 'caf\351')
+mkdir "$latin"
+cp rules "$latin"
+expect_refused "$latin/rules"
+ln -s "$latin" cafe
+expect_used cafe/rules
+
+# Rules that come through a pipe couldn't be loaded again after a crash, so they're refused.
+cat rules | expect_refused /dev/stdin 'the rules must be in an ordinary file'
+
+mkfifo piped_rules
+timeout 60 sh -c 'cat rules > piped_rules' &
+writer=$!
+expect_refused piped_rules 'piped_rules: the rules must be in an ordinary file'
+kill "$writer" 2> /dev/null || true
+wait
+
+# Even an ordinary file is refused under /dev.
+expect_refused /dev/stdin '/dev' < rules

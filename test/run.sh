@@ -24,40 +24,10 @@ expect_exit 1 --rules other --blocks blocks --pieces pieces
 expect_text out '1,uncorrected,1,0,COAL,800,,,,,no_rule'
 expect_text err 'run 1 (box 1, 5000 to 6000 mm): there'\''s no rule for the rock code "COAL"'
 
-# A rules file from an editor on Windows.
-printf '\357\273\277# The site.\r\nCOAL around 6\r\n' > windows
-expect_exit 0 --rules windows --blocks blocks --pieces pieces
-diff expected out
-
-# One whose lines end in CR alone, as on an old Mac.
-printf '* below 1 # any other\rCOAL around 6\r' > mac
-expect_exit 0 --rules mac --blocks blocks --pieces pieces
-diff expected out
-
 # A rules file that takes the library more than one read.
 awk 'BEGIN { for (i = 0; i < 5000; i++) print "R" i, "above 1"; print "COAL around 6" }' > many
 expect_exit 0 --rules many --blocks blocks --pieces pieces
 diff expected out
-
-ln -s rules link
-expect_exit 0 --rules link --blocks blocks --pieces pieces
-diff expected out
-
-# A folder named café in Latin-1. A link is a way round its name.
-latin=$(printf 'caf\351')
-mkdir "$latin"
-cp rules "$latin"
-expect_exit 2 --rules "$latin/rules" --blocks blocks --pieces pieces
-expect_text err 'path has to be UTF-8'
-ln -s "$latin" cafe
-expect_exit 0 --rules cafe/rules --blocks blocks --pieces pieces
-diff expected out
-
-cat rules | expect_exit 2 --rules /dev/stdin --blocks blocks --pieces pieces
-expect_text err 'the rules must be in an ordinary file'
-
-expect_exit 2 --rules /dev/stdin --blocks blocks --pieces pieces < rules
-expect_text err '/dev'
 
 expect_exit 2 --rules missing --blocks blocks --pieces pieces
 expect_text err 'missing: No such file or directory'
@@ -71,3 +41,6 @@ expect_text rules 'COAL around 6'
 
 expect_exit 2 --rules rules --blocks blocks --pieces pieces --out missing/table
 expect_text err 'no such file or folder'
+
+expect_exit 0 --help
+expect_text out '--min-gap MM'
