@@ -69,9 +69,11 @@ pub fn correct(run: Run, rulebook: Rulebook, min_gap: MinGap) -> Outcome {
     :out_of_order(why) => return :uncorrected(:out_of_order(why))
   }
 
-  if marks.conflict(run) is some(conflict) { return :uncorrected(:marks_conflict(conflict)) }
-
   shortfall = run.shortfall_mm()
+  if marks.conflict(run, shortfall) is some(conflict) {
+    return :uncorrected(:marks_conflict(conflict))
+  }
+
   if shortfall == 0 { return :corrected(shrink_to_fit(run, span)) }
 
   // The library only shares out loss that wasn't logged, so if there's none it isn't asked.

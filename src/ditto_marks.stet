@@ -73,6 +73,8 @@ fn is_just_digits(part: Str) -> Bool {
 // Whether this row's first line and a later one would each be a whole row, if the commas and line
 // breaks in its suspect cells weren't quoted.
 fn joins_whole_rows(row: [Text], is_suspect: fn(Str) -> Bool) -> Bool {
+  if not row.any(is_suspect) { return false }
+
   unquoted = row.map(cell => if is_suspect(cell) { cell[..] } else { "" })
   text = unquoted.join(",")
   widths = text.split_in(line_breaks).map(line => line.count(",") + 1)

@@ -33,7 +33,8 @@ pub fn all_logged_loss_mm(run: Run) -> Int {
   run.pieces.sum(piece => (piece.lost_above_mm else 0) + (piece.lost_below_mm else 0))
 }
 
-pub fn conflict(run: Run) -> Conflict? {
+pub fn conflict(run: Run, shortfall: Int) -> Conflict? {
+  proved require shortfall == shortfall_of(run)
   claim (result is none) == can_be_true(run)
   claim if result is some(found) { has_conflict(run, found) }
 
@@ -44,7 +45,7 @@ pub fn conflict(run: Run) -> Conflict? {
     }
   }
 
-  (logged, shortfall) = (all_logged_loss_mm(run), run.shortfall_mm())
+  logged = all_logged_loss_mm(run)
   if logged > shortfall { :too_much(logged, shortfall) } else { none }
 }
 
