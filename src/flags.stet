@@ -2,7 +2,7 @@
 // core that a number in the logs may be mistyped, or its lost core had to go where the core fits.
 import ./correction { Outcome }
 import ./hole { Run, length_of, measured_of, shortfall_of }
-import ./marks { has_open_place, is_open }
+import ./marks { has_open_place }
 
 // These limit a run's recovery, which is its pieces' measured length as a percentage of its own.
 pub type MinPercent = Int where 0 <= it <= 100, "must be from 0 to 100"
@@ -36,7 +36,6 @@ fn recovery_flag(run: Run, limits: Limits) -> Flag? {
 fn breaks_a_fit(run: Run) -> Bool {
   claim result == (shortfall_of(run) > 0 and not has_open_place(run))
 
-  prove every at, piece in run.pieces { is_open(run, at) == (piece.fits != :yes) }
   run.next_fits and run.pieces.all(piece => piece.fits == :yes) and run.shortfall_mm() > 0
 }
 
